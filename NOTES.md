@@ -1,0 +1,15 @@
+# Notes
+
+## Open questions
+- **Which course server?** SPEC.md names no API, so the dealer defines a small one. A real server may need an adapter, or changes to src/course_server.stet.
+- **Who closes the window?** SPEC.md speaks both of the window closing on the server and of a call that closes it. The dealer only asks for the close when it's told to, so that a publish that's run too early can't cut the students' time short.
+- **What if two students' seeds collide?** No function from any id to 64 bits can avoid it, and giving one of them another seed would make their data depend on the roster. So the dealer refuses that roster. For 1,000 students and 10 exercises, the odds are about 1 in 400 billion.
+- **Do exercise numbers start again in each assignment?** SPEC.md makes the seed from the secret, the student and the number alone. So a later assignment that repeats a number and its template repeats the data too, and its answers are already published. The dealer can't see that, so number the exercises through the whole course.
+
+## Rules that must always hold
+1. No answer key is published before the course server has confirmed that the window is closed.
+2. The same secret, student and exercise always give the same dataset and the same answer.
+3. Two students in a roster never share a seed, and are never dealt the same data for an exercise.
+4. A p-value is exactly (resamples at least as extreme + 1) / (resamples + 1), so it's never 0 or above 1.
+5. A student's data never changes once it's dealt, and the published key answers the data that was dealt.
+6. The course secret and the seeds never leave the teacher's machine.
