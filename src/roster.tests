@@ -1,0 +1,14 @@
+test "ids are trimmed, and other columns are ignored" {
+  expect parse("name,id\nAnn Lee, ann \n\n\"Ray, Bo\",007\n") == ["ann", "007"]
+}
+
+test "a spreadsheet's byte-order mark and line endings aren't part of an id" {
+  expect parse("\u{feff}id\r\nann\r\nbo\r\n") == ["ann", "bo"]
+}
+
+test "a roster needs students, each with an id of their own" {
+  expect parse("id\n") fails RosterError.empty
+  expect parse("id\nann\nbo\nann \n") fails RosterError.listed_twice("ann")
+  expect parse("id,name\nann,Ann\n ,Bo\n") fails csv.RecordError { line: 3, .. }
+  expect parse("name\nAnn\n") fails csv.RecordError { column: "id", .. }
+}
