@@ -1,0 +1,4 @@
+id,name
+ann,Ann Lee
+bo,Bo Ray
+cy,Cy Okafor

@@ -1,0 +1,73 @@
+// Draws a student's data from a template. It uses integers only, so that a seed gives the same
+// data on every machine.
+import json { Json }
+import random
+import ./seeds { ExerciseNumber }
+import ./templates { Alternative, Hundredths, Percent, Population, ResampleCount, Template }
+
+// A value is never more than six standard deviations from its mean.
+pub type Value = Hundredths where -7_000_000_000 <= it <= 7_000_000_000
+pub type Values = List<Value> where 2 <= it.size <= 100_000
+
+pub data Sample { name: Text, values: Values }
+
+pub data PermutationData { first: Sample, second: Sample, alternative: Alternative }
+pub data BootstrapData { sample: Sample, confidence: Percent }
+
+pub type Data = permutation(PermutationData) | bootstrap(BootstrapData)
+pub Data is Json { tag = :member("type") }
+
+// One exercise as a student sees it. Its answer depends on nothing but this and the seed.
+pub data Dataset is Json {
+  number: ExerciseNumber,
+  question: Text,
+  resamples: ResampleCount,
+  data: Data,
+}
+
+pub fn generate(template: Template, seed: u64) -> Dataset uses nothing {
+  var rng = random.new(seed)
+  drawn: Data = match template.design {
+    :permutation(design) => {
+      first = draw_sample(design.first, edit rng)
+      second = draw_sample(design.second, edit rng)
+      :permutation(PermutationData { first, second, alternative: design.alternative })
+    }
+    :bootstrap(design) => {
+      sample = draw_sample(design.sample, edit rng)
+      :bootstrap(BootstrapData { sample, confidence: design.confidence })
+    }
+  }
+
+  Dataset {
+    number: template.number,
+    question: template.question,
+    resamples: template.resamples,
+    data: drawn,
+  }
+}
+
+fn draw_sample(population: Population, edit rng: random.Rng) -> Sample {
+  var values = List<Value>()
+  for _ in 0..population.size { values.push(draw_value(population, edit rng)) }
+  Sample { name: population.name, values }
+}
+
+const steps_per_sd = 65_536
+
+// The sum of twelve uniform draws is close to normal, with a standard deviation of one draw's
+// width. `Rng.normal` won't do, since its last digits may change in a later release.
+fn draw_value(population: Population, edit rng: random.Rng) -> Value {
+  var steps = -6 * (steps_per_sd - 1)
+  for _ in 0..12 { steps += rng.below(steps_per_sd) }
+  population.mean + (population.sd * steps).div(steps_per_sd, :half_even)
+}
+
+// Returns each group's values in order of size. Two datasets for which these are equal pose the
+// same problem, however their rows are arranged.
+pub fn Dataset.sorted_groups(self) -> List<List<Value>> {
+  match @data {
+    :permutation(groups) => [groups.first.values.sorted(), groups.second.values.sorted()]
+    :bootstrap(group) => [group.sample.values.sorted()]
+  }
+}

@@ -1,0 +1,70 @@
+// A permutation test of the difference between two groups' means. Differences are compared as exact
+// integers, so rounding can't turn a tie into a miss.
+import random
+import ./datasets { PermutationData, Value }
+import ./templates { Alternative, ResampleCount }
+
+// It isn't reduced, so a reader can see both counts in it.
+pub data PValue { numerator: Int, denominator: Int }
+
+pub PValue is Shown {
+  fn text(self) -> Text { "{@numerator}/{@denominator}" }
+}
+
+// The first group's mean less the second's, in hundredths, and multiplied by both groups' sizes.
+pub type Contrast = i128 where -(1 << 100) <= it <= 1 << 100
+
+pub data Outcome { observed: Contrast, p_value: PValue }
+
+pub fn run_test(groups: PermutationData, resamples: ResampleCount, edit rng: random.Rng) -> Outcome
+    uses nothing {
+  // The p-value comes from exactly that many resamples, compared with the difference it reports.
+  claim any p_value(observed, resampled, alternative) returned p {
+    p == result.p_value
+      and observed == result.observed
+      and resampled.size == resamples
+      and alternative == groups.alternative
+  }
+
+  // A test never calls the data impossible, and never reports a probability above 1.
+  claim 0 < result.p_value.numerator <= result.p_value.denominator == resamples + 1
+
+  first_size = groups.first.values.size
+  observed = contrast(groups.first.values, groups.second.values)
+  var pool = groups.first.values + groups.second.values
+  var resampled = List<Contrast>()
+  for _ in 0..resamples {
+    // The first steps of a Fisher-Yates shuffle, which choose the first group at random.
+    for i in 0..first_size { pool.swap(i, i + rng.below(pool.size - i)) }
+    resampled.push(contrast(pool[..first_size], pool[first_size..]))
+  }
+
+  Outcome { observed, p_value: p_value(observed, resampled, groups.alternative) }
+}
+
+fn contrast(first: [Value], second: [Value]) -> Contrast {
+  i128(first.sum(value => value.units)) * second.size
+    - i128(second.sum(value => value.units)) * first.size
+}
+
+spec fn is_at_least_as_extreme(resample: i128, observed: i128, alternative: Alternative) -> Bool {
+  match alternative {
+    :greater => not (resample < observed)
+    :less => not (resample > observed)
+    :two_sided => not (observed < resample < -observed or -observed < resample < observed)
+  }
+}
+
+fn p_value(observed: Contrast, resampled: [Contrast], alternative: Alternative) -> PValue {
+  claim result.numerator
+    == resampled.count(resample => is_at_least_as_extreme(resample, observed, alternative)) + 1
+  claim result.denominator == resampled.size + 1
+
+  extreme = resampled.count(resample => match alternative {
+    :greater => resample >= observed
+    :less => resample <= observed
+    :two_sided => resample.abs() >= observed.abs()
+  })
+
+  PValue { numerator: extreme + 1, denominator: resampled.size + 1 }
+}
