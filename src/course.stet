@@ -1,0 +1,49 @@
+// Puts the secret, the roster and an assignment together. Seeds are used here and go no further.
+import json { Json }
+import ./answers { Answer }
+import ./datasets { Dataset }
+import ./roster { StudentId }
+import ./seeds { CourseKey, ExerciseNumber }
+import ./templates { Assignment }
+
+pub type Course {
+  key: CourseKey,
+  pub readonly students: List<StudentId>,
+  pub readonly assignment: Assignment,
+}
+  // Two students never share a seed.
+  claim seeds.are_unshared(@key, @students, numbers(@assignment))
+
+fn numbers(assignment: Assignment) -> List<ExerciseNumber> {
+  assignment.exercises.map(template => template.number)
+}
+
+pub fn Course.new(
+  secret: Str,
+  take students: List<StudentId>,
+  take assignment: Assignment,
+) -> Course {
+  key = CourseKey(secret)
+  seeds.check_unshared(key, students, numbers(assignment))
+  Course { key, students, assignment }
+}
+
+// All that one student is dealt.
+pub data Handout is Json { student: StudentId, datasets: List<Dataset> }
+
+pub data AnswerSheet is Json { student: StudentId, answers: List<Answer> }
+
+// The exercises are in order of their numbers, so rearranging the templates changes nothing.
+pub fn Course.handout(self, student: StudentId) -> Handout uses nothing {
+  drawn = @assignment.exercises.map(
+    template => datasets.generate(template, @key.seed(student, template.number))
+  )
+  Handout { student, datasets: drawn.sorted_by(dataset => dataset.number) }
+}
+
+pub fn Course.solve(self, handout: Handout) -> AnswerSheet uses nothing {
+  solved = handout.datasets.map(
+    dataset => answers.solve(dataset, @key.seed(handout.student, dataset.number))
+  )
+  AnswerSheet { student: handout.student, answers: solved }
+}

@@ -1,0 +1,28 @@
+import ./fixtures { week_3 }
+
+fn course_of(take students: List<StudentId>, assignment: Str) -> Course {
+  Course("test secret", students, templates.parse(assignment.replace("9999", "19")))
+}
+
+test "a student's data and answers don't depend on who else is in the class" (
+  student: StudentId,
+  others: List<StudentId>,
+) {
+  alone = course_of([student], week_3())
+  together = course_of(others + [student], week_3())
+  expect alone.handout(student) == together.handout(student)
+  expect alone.solve(alone.handout(student)) == together.solve(together.handout(student))
+}
+
+test "an exercise doesn't depend on the others, or on their order" {
+  whole = course_of(["ann"], week_3())
+  exercises = whole.assignment.exercises
+  reversed =
+    Course("test secret", ["ann"], Assignment { name: "a", exercises: exercises.reversed() })
+  expect reversed.handout("ann") == whole.handout("ann")
+
+  last_only = Course("test secret", ["ann"], Assignment { name: "b", exercises: [exercises[1]] })
+  expect last_only.handout("ann").datasets[0] == whole.handout("ann").datasets[1]
+  expect last_only.solve(last_only.handout("ann")).answers[0]
+    == whole.solve(whole.handout("ann")).answers[1]
+}
