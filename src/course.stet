@@ -47,3 +47,26 @@ pub fn Course.solve(self, handout: Handout) -> AnswerSheet uses nothing {
   )
   AnswerSheet { student: handout.student, answers: solved }
 }
+
+pub data SameData { first: StudentId, second: StudentId, number: ExerciseNumber }
+
+pub SameData is Shown {
+  fn text(self) -> LogLine {
+    "{@first} and {@second} would get the same data for exercise {@number}, so raise its size or sd"
+  }
+}
+
+// Different seeds can still draw the same values, if a template leaves few to choose from.
+pub fn find_same_data(handouts: [Handout]) -> SameData? {
+  var owners = Map<(ExerciseNumber, List<List<datasets.Value>>), StudentId>()
+  for handout in handouts {
+    for dataset in handout.datasets {
+      owner = owners.get_or_insert((dataset.number, dataset.sorted_groups()), handout.student)
+      if owner != handout.student {
+        return SameData { first: owner, second: handout.student, number: dataset.number }
+      }
+    }
+  }
+
+  none
+}

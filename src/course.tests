@@ -26,3 +26,18 @@ test "an exercise doesn't depend on the others, or on their order" {
   expect last_only.solve(last_only.handout("ann")).answers[0]
     == whole.solve(whole.handout("ann")).answers[1]
 }
+
+fn handout_of(student: StudentId, number: ExerciseNumber, take values: datasets.Values) -> Handout {
+  group = datasets.BootstrapData { sample: datasets.Sample { name: "a", values }, confidence: 95 }
+  Handout {
+    student,
+    datasets: [Dataset { number, question: "", resamples: 9, data: :bootstrap(group) }],
+  }
+}
+
+test "the same values in another order are the same data" {
+  ann = handout_of("ann", 1, [1, 2])
+  expect find_same_data([ann, handout_of("bo", 1, [1, 3]), handout_of("cy", 2, [1, 2])]) is none
+  expect find_same_data([ann, handout_of("bo", 1, [1, 3]), handout_of("cy", 1, [2, 1])])
+    == SameData { first: "ann", second: "cy", number: 1 }
+}

@@ -1,55 +1,77 @@
+// dealer deal ROSTER ASSIGNMENT
 // dealer regrade ROSTER ASSIGNMENT STUDENT
 //
-// COURSE_SECRET is the secret that every seed comes from.
+// COURSE_SECRET is the secret that every seed comes from. COURSE_URL says where the course server
+// is, and COURSE_TOKEN is the teacher's token for it.
 import cli
+import client
 import io
 import json { Json }
 import settings
+import web
 import ./answers { Answer }
 import ./course { Course }
+import ./course_server { Server }
 import ./datasets { Dataset }
+import ./dealing
 import ./roster { StudentId }
+import ./stops { stop }
 import ./templates
 
 // Deals resampling exercises that differ for each student.
 type Command =
+  | deal(Deal)        // post each student's datasets to the course server
   | regrade(Regrade)  // print one student's datasets and answers, without calling the server
 
+data Deal { roster: cli.File, assignment: cli.File }
 data Regrade { roster: cli.File, assignment: cli.File, student: StudentId }
 
 Command is cli.Cli
+
+Deal is cli.Cli { roster as "ROSTER", assignment as "ASSIGNMENT" }
 
 Regrade is cli.Cli {
   roster as "ROSTER", assignment as "ASSIGNMENT", student as "STUDENT"
 }
 
-// Why a command stopped, and what to tell the user.
-data Stop { reason: Reason, message: LogLine }
-
-table Reason | exit_code: u8 {
-  bad_input  | 2
-}
-
-fn bad_input(take message: LogLine) -> Stop { Stop { reason: :bad_input, message } }
-
 fn read_input(file: cli.File) -> Text {
-  io.read_text(file.path()) catch e { fail bad_input("{e}") }
+  io.read_text(file.path()) catch e { fail stop(:bad_input, "{e}") }
 }
 
 fn load(roster_file: cli.File, assignment_file: cli.File) -> Course {
-  secret = settings.secret("COURSE_SECRET") else fail bad_input("COURSE_SECRET isn't set")
+  secret = settings.secret("COURSE_SECRET") else fail stop(:bad_input, "COURSE_SECRET isn't set")
   roster_text = read_input(roster_file)
   assignment_text = read_input(assignment_file)
-  students = roster.parse(roster_text) catch e { fail bad_input("{roster_file}: {e}") }
-  assignment = templates.parse(assignment_text) catch e { fail bad_input("{assignment_file}: {e}") }
-  Course(secret.expose(), students, assignment) catch e { fail bad_input("{roster_file}: {e}") }
+  students = roster.parse(roster_text) catch e { fail stop(:bad_input, "{roster_file}: {e}") }
+  assignment = templates.parse(assignment_text) catch e {
+    fail stop(:bad_input, "{assignment_file}: {e}")
+  }
+
+  Course(secret.expose(), students, assignment) catch e {
+    fail stop(:bad_input, "{roster_file}: {e}")
+  }
+}
+
+fn connect(class: Course) -> Server {
+  api = web.from_env(url: "COURSE_URL", bearer: "COURSE_TOKEN") catch e {
+    fail stop(:bad_input, "{e}")
+  }
+
+  Server(api, class.assignment.name)
+}
+
+fn deal(class: Course) {
+  added = dealing.deal(connect(class), class)
+  Console.print(
+    "Dealt {class.assignment.name}: {added} new, {class.students.size - added} already dealt."
+  )
 }
 
 data Regrading is Json { student: StudentId, datasets: List<Dataset>, answers: List<Answer> }
 
 fn regrade(class: Course, student: StudentId) {
   // Any id has a seed, so a mistyped one would otherwise get plausible answers.
-  if not class.students.has(student) { fail bad_input("{student} isn't in the roster") }
+  if not class.students.has(student) { fail stop(:bad_input, "{student} isn't in the roster") }
 
   handout = class.handout(student)
   regrading = Regrading {
@@ -63,14 +85,17 @@ fn regrade(class: Course, student: StudentId) {
 
 fn run(command: Command) {
   match command {
+    :deal(options) => deal(load(options.roster, options.assignment))
     :regrade(options) => regrade(load(options.roster, options.assignment), options.student)
   }
 }
 
 fn main() -> u8 {
   command = cli.read<Command>("dealer") catch e { return cli.report(e) }
-  run(command) catch stop {
-    return io.report(stop.reason.exit_code, "dealer: {stop.message}")
+
+  // The dealer reports each failed call itself.
+  with Http = client.new_pool(quiet: true) {
+    run(command) catch e { return io.report(e.reason.exit_code, "dealer: {e.message}") }
   }
 
   0

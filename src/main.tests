@@ -1,19 +1,54 @@
-// These tests run the real main on a simulated machine.
-import server/scenarios { CommandResult, run_command, write_file }
+// These tests run the real main on a simulated machine, against a fake course server.
+import tasks
+import server/scenarios {
+  CommandResult, FakeResponse, PeerRequest, Peers, peer_address, run_command, write_file,
+}
+import ./course { Handout }
 import ./fixtures { week_3 }
+import ./seeds
 
 with scenarios
+
+// `handouts` has the JSON that each student was dealt.
+shared type FakeServer { handouts: Map<Text, Text> = Map() }
+
+FakeServer is Peers {
+  fn respond(edit self, request: PeerRequest) -> FakeResponse {
+    sent = "{request.route} {request.query} {request.header_text} {request.body}"
+    expect not sent.contains("test secret")
+    expect not sent.contains("{seeds.CourseKey("test secret").seed("ann", 1)}")
+    if request.header("authorization") != "Bearer teacher" { return FakeResponse { status: 401 } }
+
+    match request.route {
+      ["GET", "assignments", "week-3", "datasets", student] => {
+        FakeResponse { body: @handouts.get(student) else return FakeResponse { status: 404 } }
+      }
+      ["PUT", "assignments", "week-3", "datasets", student] => {
+        expect request.header("if-none-match") == "*"  // Nobody's data is ever replaced.
+        if @handouts.has(student) { return FakeResponse { status: 412 } }
+        @handouts[student] = request.body
+        FakeResponse { status: 201 }
+      }
+      else => FakeResponse { status: 404 }
+    }
+  }
+}
+
+with Peers = FakeServer {}
 
 fn with_dealer(story: fn()) {
   assignment = week_3().replace("9999", "99")
   files: [(Str, [u8])] = [("roster", "id\nann\nbo\n"), ("week", assignment)]
-  scenarios.run(
-    main,
-    autostart: false,
-    settings: ["COURSE_SECRET=test secret"],
-    files: files,
-    story,
-  )
+  variables: [Str] = [
+    "COURSE_SECRET=test secret",
+    "COURSE_URL={peer_address("course")}",
+    "COURSE_TOKEN=teacher",
+  ]
+  scenarios.run(main, autostart: false, settings: variables, files: files, story)
+}
+
+fn held_datasets(student: Str) -> List<Dataset> {
+  json.decode_strict<Handout>(Peers.handouts.get(student) else panic("nothing was dealt")).datasets
 }
 
 fn refusal(exit_code: u8, message: Str) -> CommandResult {
@@ -23,6 +58,8 @@ fn refusal(exit_code: u8, message: Str) -> CommandResult {
 fn regraded(student: Str) -> Regrading {
   json.decode<Regrading>(run_command("regrade roster week {student}").stdout)
 }
+
+// ## Regrading
 
 test "a regrade is the same each time, and differs by student and by secret" {
   with_dealer(() => {
@@ -53,5 +90,88 @@ test "a roster in which two students would share a seed is refused" {
     write_file("roster", "id\nann\nlkpohdocbemmlbgl\nmkimmneemiadbgop\n")
     run = run_command("regrade roster week ann")
     expect run.exit_code == 2 and run.stderr.contains("would share a seed")
+  })
+}
+
+// ## Dealing
+
+test "each student is dealt what a regrade shows, and only once" {
+  with_dealer(() => {
+    expect run_command("deal roster week")
+      == CommandResult { stdout: "Dealt week-3: 2 new, 0 already dealt.\n" }
+
+    write_file("roster", "id\ncy\nbo\nann\n")
+    expect run_command("deal roster week").stdout == "Dealt week-3: 1 new, 2 already dealt.\n"
+    for student in ["ann", "bo", "cy"] {
+      expect held_datasets(student) == regraded(student).datasets
+    }
+  })
+}
+
+test "nobody is dealt after the secret or a template has changed" {
+  with_dealer(() => {
+    expect run_command("deal roster week").exit_code == 0
+    write_file("roster", "id\ncy\nann\n")
+    write_file("changed", week_3())
+    expect run_command(each("COURSE_SECRET=other deal roster week", "deal roster changed"))
+      == refusal(4, `"ann" was dealt other data, so the secret or a template has changed`)
+    expect Peers.handouts.size == 2
+  })
+}
+
+test "nobody is dealt if two students would get the same data" {
+  with_dealer(() => {
+    var ids = "id\n"
+    for n in 0..20 { ids.add("s{n}\n") }
+    write_file("roster", ids)
+    write_file("week", week_3().replace(`"size": 8`, `"size": 2`).replace("5.5", "0.01"))
+    run = run_command("deal roster week")
+    expect run.exit_code == 2 and run.stderr.contains("the same data for exercise 2")
+    expect Peers.handouts.is_empty()
+  })
+}
+
+test "an odd id stays in its own place on the server" {
+  with_dealer(() => {
+    write_file("roster", "id\n..\n../answer-key\nzoë b?#\n")
+    expect run_command("deal roster week").exit_code == 0 and Peers.handouts.size == 3
+    expect held_datasets("zoë b?#") == regraded("'zoë b?#'").datasets
+  })
+}
+
+test "a missing setting or a refused token is reported" {
+  with_dealer(() => {
+    expect run_command("COURSE_URL= deal roster week").exit_code == 2
+    run = run_command("COURSE_TOKEN=student deal roster week")
+    expect run.exit_code == 3 and run.stderr.contains("401")
+  })
+}
+
+test "whatever fails, dealing again finishes the job" {
+  with_dealer(() => {
+    run = simulate(() => run_command("deal roster week"))
+    if run.exit_code == 0 { expect Peers.handouts.size == 2 }
+
+    expect run_command("deal roster week").exit_code == 0
+    for student in ["ann", "bo"] { expect held_datasets(student) == regraded(student).datasets }
+  })
+}
+
+test "of two deals at once with different secrets, only one whose data was kept succeeds" {
+  with_dealer(() => {
+    secrets = ["COURSE_SECRET=one", "COURSE_SECRET=two"]
+    runs = simulate(
+      only: [],
+      () => tasks.map(secrets, secret => run_command("{secret} deal roster week")),
+    )
+    for i, secret in secrets {
+      were_kept = ["ann", "bo"].all(student => {
+        shown = run_command("{secret} regrade roster week {student}").stdout
+        Peers.handouts.has(student)
+          and held_datasets(student) == json.decode<Regrading>(shown).datasets
+      })
+
+      expect runs[i].exit_code == if were_kept { 0 } else { 4 }
+    }
   })
 }

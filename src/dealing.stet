@@ -1,0 +1,59 @@
+// Posts each student's datasets to the course server.
+import tasks
+import ./course { Course, Handout }
+import ./course_server { Server }
+import ./stops { stop }
+
+const calls_at_once = 8
+
+// Returns how many students had nothing yet. It's safe to run again, or for a longer roster.
+pub fn deal(server: Server, class: Course) -> Size {
+  handouts = class.students.map(student => class.handout(student))
+  if course.find_same_data(handouts) is some(same) { fail stop(:bad_input, "{same}") }
+
+  // Everyone is looked up first, so that a wrong secret is noticed before a new student is dealt
+  // data from it.
+  missing = undealt(server, handouts)
+  _ = tasks.map(missing, max_tasks: calls_at_once, handout => post(server, handout))
+  missing.size
+}
+
+// Returns the handouts that the server lacks, and fails if it holds a different one for anybody.
+pub fn undealt(server: Server, handouts: [Handout]) -> List<Handout> {
+  dealt = tasks.map(handouts, max_tasks: calls_at_once, handout => is_dealt(server, handout))
+  var missing = List<Handout>()
+  for i, handout in handouts {
+    if not dealt[i] { missing.push(handout) }
+  }
+
+  missing
+}
+
+fn is_dealt(server: Server, handout: Handout) -> Bool {
+  found = server.handout(handout.student) catch e {
+    fail stop(:server_failed, "can't look up the datasets of {handout.student}: {e}")
+  }
+
+  held = found else return false
+  if held != handout {
+    fail stop(
+      :data_differs,
+      "{handout.student} was dealt other data, so the secret or a template has changed",
+    )
+  }
+
+  true
+}
+
+fn post(server: Server, handout: Handout) {
+  was_added = server.add_handout(handout) catch e {
+    fail stop(
+      :server_failed,
+      "can't confirm that {handout.student} was dealt, so run deal again: {e}",
+    )
+  }
+
+  if not was_added and not is_dealt(server, handout) {
+    fail stop(:server_failed, "the server neither takes nor has the datasets of {handout.student}")
+  }
+}
