@@ -3,7 +3,7 @@ import error
 import json { Json }
 import system
 import web
-import ./course { Handout }
+import ./course { AnswerSheet, Handout }
 import ./templates { AssignmentName }
 
 // One assignment's part of the server.
@@ -43,4 +43,29 @@ pub fn Server.add_handout(self, handout: Handout) -> Bool {
   }
 
   true
+}
+
+// While a window is closing, the server may still take submissions.
+pub type Window = open | closing | closed
+
+data WindowReply is Json { state: Window }
+
+pub fn Server.window(self) -> Window {
+  call = web.Request { headers: [("cache-control", "no-cache")] }
+  @api.request("/assignments/{@assignment}/window", call).parse_json<WindowReply>().state
+}
+
+// Success only means that the server took the request. `window` says when it has taken effect.
+pub fn Server.request_close(self) {
+  call = web.Request { method: "POST", effect: :repeatable }
+  _ = @api.request("/assignments/{@assignment}/window/close", call)
+}
+
+data AnswerKey is Json { students: List<AnswerSheet> }
+
+// This isn't retried, because the window could be reopened between two attempts.
+pub fn Server.put_key(self, take sheets: List<AnswerSheet>) {
+  body = json.encode(AnswerKey { students: sheets })
+  call = web.Request { method: "PUT", body: :json(body) }
+  _ = web.Client { ..@api, retry: none }.request("/assignments/{@assignment}/answer-key", call)
 }

@@ -1,4 +1,5 @@
 // dealer deal ROSTER ASSIGNMENT
+// dealer publish ROSTER ASSIGNMENT [--close] [--wait DURATION]
 // dealer regrade ROSTER ASSIGNMENT STUDENT
 //
 // COURSE_SECRET is the secret that every seed comes from. COURSE_URL says where the course server
@@ -14,21 +15,47 @@ import ./course { Course }
 import ./course_server { Server }
 import ./datasets { Dataset }
 import ./dealing
+import ./publishing
 import ./roster { StudentId }
 import ./stops { stop }
 import ./templates
 
+// The key is only sent if the server's latest word on the window was that it's closed.
+claim before Server.put_key(_, _) { last Server.window returned :closed }
+
+// Nothing else reaches the network, and only these two commands work out any answers.
+claim never uses network except [
+  Server.handout,
+  Server.add_handout,
+  Server.window,
+  Server.request_close,
+  Server.put_key,
+]
+
+claim never uses answers.solve except [publishing.publish, regrade]
+
 // Deals resampling exercises that differ for each student.
 type Command =
   | deal(Deal)        // post each student's datasets to the course server
+  | publish(Publish)  // publish the answer key, if the submission window is closed
   | regrade(Regrade)  // print one student's datasets and answers, without calling the server
 
 data Deal { roster: cli.File, assignment: cli.File }
+
+data Publish {
+  roster: cli.File,
+  assignment: cli.File,
+  close: Bool,      // ask the server to close the window first
+  wait: Duration?,  // how long to wait for it to be closed (default: 1m with --close, or else 0s)
+}
+
 data Regrade { roster: cli.File, assignment: cli.File, student: StudentId }
 
 Command is cli.Cli
 
 Deal is cli.Cli { roster as "ROSTER", assignment as "ASSIGNMENT" }
+
+Publish is cli.Cli { roster as "ROSTER", assignment as "ASSIGNMENT" }
 
 Regrade is cli.Cli {
   roster as "ROSTER", assignment as "ASSIGNMENT", student as "STUDENT"
@@ -67,6 +94,13 @@ fn deal(class: Course) {
   )
 }
 
+fn publish(class: Course, options: Publish) {
+  wait = options.wait else if options.close { 1m } else { 0s }
+  publishing.publish(connect(class), class, options.close, wait)
+  students = class.students.size.with_noun("student", "students")
+  Console.print("Published the key to {class.assignment.name} for {students}.")
+}
+
 data Regrading is Json { student: StudentId, datasets: List<Dataset>, answers: List<Answer> }
 
 fn regrade(class: Course, student: StudentId) {
@@ -86,6 +120,7 @@ fn regrade(class: Course, student: StudentId) {
 fn run(command: Command) {
   match command {
     :deal(options) => deal(load(options.roster, options.assignment))
+    :publish(options) => publish(load(options.roster, options.assignment), options)
     :regrade(options) => regrade(load(options.roster, options.assignment), options.student)
   }
 }

@@ -3,14 +3,25 @@ import tasks
 import server/scenarios {
   CommandResult, FakeResponse, PeerRequest, Peers, peer_address, run_command, write_file,
 }
-import ./course { Handout }
+import ./course { AnswerSheet, Handout }
 import ./fixtures { week_3 }
 import ./seeds
 
 with scenarios
 
-// `handouts` has the JSON that each student was dealt.
-shared type FakeServer { handouts: Map<Text, Text> = Map() }
+// `handouts` has the JSON that each student was dealt. A close takes 12 seconds to take effect.
+shared type FakeServer {
+  handouts: Map<Text, Text> = Map(),
+  closes_at: Moment? = none,
+  key: Text? = none,
+}
+
+fn FakeServer.window_at(self, now: Moment) -> Text {
+  closes_at = @closes_at else return "open"
+  if now < closes_at { "closing" } else { "closed" }
+}
+
+fn FakeServer.schedule_close(edit self, at: Moment) { @closes_at = at }
 
 FakeServer is Peers {
   fn respond(edit self, request: PeerRequest) -> FakeResponse {
@@ -28,6 +39,18 @@ FakeServer is Peers {
         if @handouts.has(student) { return FakeResponse { status: 412 } }
         @handouts[student] = request.body
         FakeResponse { status: 201 }
+      }
+      ["GET", "assignments", "week-3", "window"] => {
+        FakeResponse { body: json.object().put("state", @window_at(request.at)).finish() }
+      }
+      ["POST", "assignments", "week-3", "window", "close"] => {
+        if @closes_at is none { @closes_at = request.at + 12s }
+        FakeResponse { status: 202 }
+      }
+      ["PUT", "assignments", "week-3", "answer-key"] => {
+        expect @window_at(request.at) == "closed"  // No key comes while students can submit.
+        @key = request.body
+        FakeResponse {}
       }
       else => FakeResponse { status: 404 }
     }
@@ -173,5 +196,77 @@ test "of two deals at once with different secrets, only one whose data was kept 
 
       expect runs[i].exit_code == if were_kept { 0 } else { 4 }
     }
+  })
+}
+
+// ## Publishing
+
+fn after_dealing(story: fn()) {
+  with_dealer(() => {
+    expect run_command("deal roster week").exit_code == 0
+    story()
+  })
+}
+
+fn expect_whole_key() {
+  key = json.parse(Peers.key else panic("no key was published"))
+  expect key.at("students").decode<List<AnswerSheet>>()
+    == ["ann", "bo"].map(student => AnswerSheet { student, answers: regraded(student).answers })
+}
+
+test "an open window is left open, and gets no key" {
+  after_dealing(() => {
+    expect run_command(each("publish roster week", "publish roster week --wait 1m"))
+      == refusal(1, "the window is still open, so the key wasn't sent")
+    expect Peers.closes_at is none and Peers.key is none
+  })
+}
+
+test "--close closes the window, and publishes the answers that a regrade shows" {
+  after_dealing(() => {
+    expect run_command("publish roster week --close")
+      == CommandResult { stdout: "Published the key to week-3 for 2 students.\n" }
+    expect_whole_key()
+  })
+}
+
+test "--wait publishes once the window has closed by itself" {
+  after_dealing(() => {
+    Peers.schedule_close(Clock.now() + 2m)
+    expect run_command("publish roster week --wait 1m")
+      == refusal(1, "the window is still closing, so the key wasn't sent")
+    expect run_command("publish roster week --wait 5m").exit_code == 0
+    expect_whole_key()
+  })
+}
+
+test "the window isn't closed for a key that wouldn't match what was dealt" {
+  after_dealing(() => {
+    expect run_command("COURSE_SECRET=other publish roster week --close").exit_code == 4
+
+    write_file("roster", "id\nann\nbo\ncy\n")
+    expect run_command("publish roster week --close")
+      == refusal(4, `"cy" hasn't been dealt, so run deal first`)
+    expect Peers.closes_at is none and Peers.key is none
+  })
+}
+
+test "whatever fails, the key never comes early, and publishing again finishes the job" {
+  after_dealing(() => {
+    run = simulate(() => run_command("publish roster week --close"))
+    if run.exit_code == 0 { expect_whole_key() }
+    if run.exit_code == 1 { expect Peers.key is none }
+
+    expect run_command("publish roster week --close").exit_code == 0
+    expect_whole_key()
+  })
+}
+
+test "two teachers can publish at once" {
+  after_dealing(() => {
+    runs =
+      simulate(only: [], () => tasks.map_index(2, _ => run_command("publish roster week --close")))
+    expect runs.all(run => run.exit_code == 0)
+    expect_whole_key()
   })
 }

@@ -2,6 +2,7 @@
 pub data Stop { reason: Reason, message: LogLine }
 
 pub table Reason | exit_code: u8 {
+  not_closed     | 1
   bad_input      | 2
   server_failed  | 3
   data_differs   | 4

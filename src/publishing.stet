@@ -1,0 +1,57 @@
+// Publishes the answer key, once the course server says that the submission window is closed.
+import cores
+import tasks
+import ./course { Course }
+import ./course_server { Server }
+import ./dealing
+import ./stops { stop }
+
+const poll_interval = 5s
+
+pub fn publish(server: Server, class: Course, should_close: Bool, wait: Duration) {
+  claim if not should_close { Server.request_close never called }
+  claim if succeeds { Server.put_key returned _ }
+
+  // All that could go wrong with the key comes first, so that the window isn't closed in vain.
+  handouts = class.students.map(student => class.handout(student))
+  if dealing.undealt(server, handouts).first() is some(missing) {
+    fail stop(:data_differs, "{missing.student} hasn't been dealt, so run deal first")
+  }
+
+  sheets = cores.map(handouts, handout => class.solve(handout))
+
+  if should_close { close(server) }
+  wait_until_closed(server, wait)
+  server.put_key(sheets) catch e {
+    fail stop(:server_failed, "can't confirm that the key was published, so run publish again: {e}")
+  }
+}
+
+fn close(server: Server) {
+  {
+    if server.window() is :open { server.request_close() }
+  } catch e {
+    fail stop(:server_failed, "the server didn't confirm the close, so the key wasn't sent: {e}")
+  }
+}
+
+fn wait_until_closed(server: Server, wait: Duration) {
+  deadline = Clock.monotonic() + wait
+  loop {
+    problem = {
+      window = server.window()
+      if window is :closed { return }
+      stop(:not_closed, "the window is still {window}, so the key wasn't sent")
+    } catch e {
+      unknown =
+        stop(:server_failed, "can't tell if the window is closed, so the key wasn't sent: {e}")
+
+      // An outage may be over before the wait is, but a refusal won't be.
+      if e.was_rejected() { fail unknown }
+      unknown
+    }
+
+    left = deadline - Clock.monotonic()
+    if left <= 0s or tasks.sleep(min(left, poll_interval)) is not :woke { fail problem }
+  }
+}
