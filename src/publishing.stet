@@ -47,7 +47,7 @@ fn wait_until_closed(server: Server, wait: Duration) {
         stop(:server_failed, "can't tell if the window is closed, so the key wasn't sent: {e}")
 
       // An outage may be over before the wait is, but a refusal won't be.
-      if e.was_rejected() { fail unknown }
+      if e.code is "401" | "403" | "404" { fail unknown }
       unknown
     }
 
