@@ -70,6 +70,7 @@ test "the key waits for a close that's answered late, and takes effect later sti
   }
 
   expect publish_against(script) == Run { stopped: none, calls: "look close look look look key" }
+  expect any Http.send(url, _, _) returned _ { Str(url).ends_with("/answer-key") }
 
   // By the time the key is sent, the close has been answered and the window is said to be closed.
   expect before Http.send(url, _, _) {
