@@ -58,6 +58,11 @@ class CourseServer(ThreadingHTTPServer):
         self.documents, self.closed, self.lock = {}, set(), threading.Lock()
         threading.Thread(target=self.serve_forever, daemon=True).start()
 
+    def handle_error(self, request, address):
+        # When one call fails, the dealer hangs up on its others.
+        if not isinstance(sys.exc_info()[1], ConnectionError):
+            super().handle_error(request, address)
+
 
 if __name__ == "__main__":
     CourseServer(int(sys.argv[1]))
