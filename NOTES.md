@@ -13,3 +13,16 @@
 4. A p-value is exactly (resamples at least as extreme + 1) / (resamples + 1), so it's never 0 or above 1.
 5. A student's data never changes once it's dealt, and the published key answers the data that was dealt.
 6. The course secret and the seeds never leave the teacher's machine.
+
+## Other rules
+- Ids are compared exactly, after spaces around them are dropped, so `ann` and `Ann` are two students. An empty roster, a blank id and a repeated id are refused.
+- An id or an assignment's name that can't be part of a path, such as `..` or one with a slash, is sent there as `~~` and its bytes in hex.
+- Any change to a dealt exercise, even to its wording, stops `deal` and `publish`, and so does adding or removing one. To deal again, rename the assignment or delete its datasets on the server.
+- `publish` doesn't close the window unless everyone in the roster has been dealt.
+- The key covers the roster that `publish` was given, and replaces any earlier key.
+- `deal` doesn't look at the window, so a late student can be dealt after it has closed.
+- `regrade` refuses a student who isn't in the roster. It can't tell that the secret is wrong, so compare its datasets with the student's.
+- A resample that ties with the observed difference counts as extreme, and a two-sided test compares absolute differences. A p-value isn't reduced.
+- Means and an interval's ends are rounded to four places, with a half going to the even digit.
+- A call gets 30 seconds, and up to four attempts if its failure may pass. The key gets one, since the window could be reopened between attempts.
+- `--wait` looks every 5 seconds. It carries on through outages and unreadable replies, but ends at a 401, 403 or 404.
