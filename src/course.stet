@@ -15,6 +15,9 @@ pub type Course {
   claim seeds.are_unshared(@key, @students, numbers(@assignment))
 
 fn numbers(assignment: Assignment) -> List<ExerciseNumber> {
+  // The seed check leaves no exercise out.
+  claim every template in assignment.exercises { result.has(template.number) }
+
   assignment.exercises.map(template => template.number)
 }
 
