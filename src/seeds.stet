@@ -45,6 +45,7 @@ pub fn check_unshared(key: CourseKey, students: [StudentId], numbers: [ExerciseN
 
   var owners = Map<u64, StudentId>()
   for done, student in students {
+    // Each seed so far is recorded under its own student, so a second student with it is caught.
     invariant owns_seeds(owners, key, students[..done], numbers)
     invariant has_true_owners(owners, key, students, numbers)
 
