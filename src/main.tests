@@ -23,6 +23,8 @@ fn FakeServer.window_at(self, now: Moment) -> Text {
 
 fn FakeServer.schedule_close(edit self, at: Moment) { @closes_at = at }
 
+fn FakeServer.delete_datasets(edit self) { @handouts.clear() }
+
 FakeServer is Peers {
   fn respond(edit self, request: PeerRequest) -> FakeResponse {
     sent = "{request.route} {request.query} {request.header_text} {request.body}"
@@ -248,6 +250,24 @@ test "the window isn't closed for a key that wouldn't match what was dealt" {
     expect run_command("publish roster week --close")
       == refusal(4, `"cy" hasn't been dealt, so run deal first`)
     expect Peers.closes_at is none and Peers.key is none
+  })
+}
+
+test "no key is sent for data that was deleted, or dealt again, while publish was waiting" {
+  after_dealing(() => {
+    is_dealt_again = each(true, false)
+    Peers.schedule_close(Clock.now() + 1m)
+    (run, _) = tasks.all(
+      () => run_command("publish roster week --wait 2m"),
+      () => {
+        _ = tasks.sleep(30s)
+        Peers.delete_datasets()
+        if is_dealt_again {
+          expect run_command("COURSE_SECRET=other deal roster week").exit_code == 0
+        }
+      },
+    )
+    expect run.exit_code == 4 and Peers.key is none
   })
 }
 

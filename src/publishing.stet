@@ -1,7 +1,7 @@
 // Publishes the answer key, once the course server says that the submission window is closed.
 import cores
 import tasks
-import ./course { Course }
+import ./course { Course, Handout }
 import ./course_server { Server }
 import ./dealing
 import ./stops { stop }
@@ -14,16 +14,24 @@ pub fn publish(server: Server, class: Course, should_close: Bool, wait: Duration
 
   // All that could go wrong with the key comes first, so that the window isn't closed in vain.
   handouts = class.students.map(student => class.handout(student))
-  if dealing.undealt(server, handouts).first() is some(missing) {
-    fail stop(:data_differs, "{missing.student} hasn't been dealt, so run deal first")
-  }
-
+  check_dealt(server, handouts)
   sheets = cores.map(handouts, handout => class.solve(handout))
 
   if should_close { close(server) }
-  wait_until_closed(server, wait)
+
+  // The assignment may have been dealt again during a wait, so its data is checked again. The
+  // window then needs another look, since that check takes time too.
+  deadline = Clock.monotonic() + wait
+  while wait_until_closed(server, deadline) is :after_a_wait { check_dealt(server, handouts) }
+
   server.put_key(sheets) catch e {
     fail stop(:server_failed, "can't confirm that the key was published, so run publish again: {e}")
+  }
+}
+
+fn check_dealt(server: Server, handouts: [Handout]) {
+  if dealing.undealt(server, handouts).first() is some(missing) {
+    fail stop(:data_differs, "{missing.student} hasn't been dealt, so run deal first")
   }
 }
 
@@ -35,12 +43,14 @@ fn close(server: Server) {
   }
 }
 
-fn wait_until_closed(server: Server, wait: Duration) {
-  deadline = Clock.monotonic() + wait
+type FoundClosed = at_once | after_a_wait
+
+fn wait_until_closed(server: Server, deadline: MonotonicTime) -> FoundClosed {
+  var found = FoundClosed.at_once
   loop {
     problem = {
       window = server.window()
-      if window is :closed { return }
+      if window is :closed { return found }
       stop(:not_closed, "the window is still {window}, so the key wasn't sent")
     } catch e {
       unknown =
@@ -53,5 +63,6 @@ fn wait_until_closed(server: Server, wait: Duration) {
 
     left = deadline - Clock.monotonic()
     if left <= 0s or tasks.sleep(min(left, poll_interval)) is not :woke { fail problem }
+    found = :after_a_wait
   }
 }

@@ -21,7 +21,7 @@ data Script { windows: List<Reply>, close: Reply = Reply {}, key: Reply = Reply 
 data Run { stopped: Reason?, calls: Text }
 
 // Runs `publish --close --wait 12s`, which looks at the window once before the close, and up to
-// four times after it.
+// four times after it. If it had to wait, it checks the data and then looks once more.
 fn publish_against(script: Script) -> Run {
   class = Course("test secret", ["ann"], templates.parse(week_3().replace("9999", "9")))
   server = Server(web.Client { site: web.site("http://course:80") }, "week-3")
@@ -69,7 +69,8 @@ test "the key waits for a close that's answered late, and takes effect later sti
     close: Reply { status: 202, after_ms: 25_000 },
   }
 
-  expect publish_against(script) == Run { stopped: none, calls: "look close look look look key" }
+  expect publish_against(script)
+    == Run { stopped: none, calls: "look close look look look look key" }
   expect any Http.send(url, _, _) returned _ { Str(url).ends_with("/answer-key") }
 
   // By the time the key is sent, the close has been answered and the window is said to be closed.
@@ -121,11 +122,17 @@ test "a reply that doesn't plainly say closed confirms nothing" {
 test "the wait outlasts an outage, but ends at a refusal" {
   expect publish_against(Script {
     windows: [state("closing"), Reply { status: 500 }, state("closed")],
-  }) == Run { stopped: none, calls: "look look look key" }
+  }) == Run { stopped: none, calls: "look look look look key" }
 
   expect publish_against(Script {
     windows: [state("closing"), Reply { status: each(401, 403, 404) }, state("closed")],
   }) == Run { stopped: :server_failed, calls: "look look" }
+}
+
+test "a window that's reopened while the data is checked again gets no key" {
+  script = Script { windows: [state("closing"), state("closing"), state("closed"), state("open")] }
+  expect publish_against(script)
+    == Run { stopped: :not_closed, calls: "look look look look look look" }
 }
 
 test "a key that fails isn't sent again on the strength of an old confirmation" {
