@@ -20,8 +20,18 @@ import ./roster { StudentId }
 import ./stops { stop }
 import ./templates
 
-// The key is only sent if the server's latest word on the window was that it's closed.
-claim before Server.put_key(_, _) { last Server.window returned :closed }
+// The key is only sent if the server's latest word was that this assignment's window is closed.
+claim before Server.put_key(server, _) {
+  last Server.window(asked) returned :closed
+    and identical(asked, server)
+    and last load returned class
+    and server.assignment == web.path_safe(class.assignment.name)
+}
+
+// The window is only closed if the command line says --close.
+claim before Server.request_close(_) {
+  any cli.read<Command>(_, _, _, _, _) returned :publish(options) { options.close }
+}
 
 // Nothing else reaches the network, and only these two commands work out any answers.
 claim never uses network except [
