@@ -4,4 +4,12 @@ stet 55 sha384:26ddffcae810c9e652173bd82c143449b901fbec22662ef3d37be99e9c436ea6b
 limits src/main.stet
   may read args
   may connect to $COURSE_URL with COURSE_TOKEN
-  only src/main may use settings.Secret.expose
+
+  // Only seeds.stet sees the secret, and it does no input or output.
+  only src/main may use settings
+  only src/seeds may use settings.Secret.expose
+  only src/main, src/course_server, src/dealing, src/publishing may use ports
+
+  // A seed is only used to draw data and resamples.
+  only src/course may use src/seeds.CourseKey.seed
+  only src/datasets, src/permutation, src/bootstrap may use src/seeds.Draws.below

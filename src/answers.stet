@@ -1,10 +1,9 @@
 // Works out the answer to a dataset, in the form that the key reports it.
 import json { Json }
-import random
 import ./bootstrap
 import ./datasets { Dataset }
 import ./permutation
-import ./seeds { ExerciseNumber }
+import ./seeds { ExerciseNumber, Seed }
 
 pub type Estimate = Decimal(4)
 
@@ -16,12 +15,11 @@ pub Finding is Json { tag = :member("type") }
 
 pub data Answer is Json { number: ExerciseNumber, answer: Finding }
 
-pub fn solve(dataset: Dataset, seed: u64) -> Answer uses nothing {
-  // The data was drawn from the seed's stream 0, and the resamples have to be independent of it.
-  var rng = random.stream(seed, 1)
+pub fn solve(dataset: Dataset, seed: Seed) -> Answer uses nothing {
+  var draws = seed.resample_draws()
   answer: Finding = match dataset.data {
     :permutation(groups) => {
-      outcome = permutation.run_test(groups, dataset.resamples, edit rng)
+      outcome = permutation.run_test(groups, dataset.resamples, edit draws)
       scale = groups.first.values.size * groups.second.values.size
       :permutation(PermutationAnswer {
         difference_in_means: quotient(outcome.observed, scale),
@@ -30,7 +28,7 @@ pub fn solve(dataset: Dataset, seed: u64) -> Answer uses nothing {
     }
     :bootstrap(group) => {
       values = group.sample.values
-      ends = bootstrap.interval(group, dataset.resamples, edit rng)
+      ends = bootstrap.interval(group, dataset.resamples, edit draws)
       :bootstrap(BootstrapAnswer {
         mean: quotient(values.sum(value => value.units), values.size),
         low: quotient(ends.low_total, values.size),

@@ -4,7 +4,7 @@ import ./templates
 fn sample(take values: Values) -> Sample { Sample { name: "a", values } }
 
 fn answer_to(take data: Data, resamples: templates.ResampleCount) -> Text {
-  json.encode(solve(Dataset { number: 7, question: "", resamples, data }, 1).answer)
+  json.encode(solve(Dataset { number: 7, question: "", resamples, data }, Seed(1)).answer)
 }
 
 test "a permutation answer has the difference in means, and the p-value as a fraction" {

@@ -1,18 +1,18 @@
 // A percentile bootstrap interval for a mean.
-import random
 import ./datasets { BootstrapData }
+import ./seeds { Draws }
 import ./templates { Percent, ResampleCount }
 
 // The ends are totals of a resample, in hundredths, so that they're exact.
 pub data Interval { low_total: Int, high_total: Int }
 
-pub fn interval(group: BootstrapData, resamples: ResampleCount, edit rng: random.Rng) -> Interval
+pub fn interval(group: BootstrapData, resamples: ResampleCount, edit draws: Draws) -> Interval
     uses nothing {
   values = group.sample.values
   var totals = List<Int>()
   for _ in 0..resamples {
     var total = 0
-    for _ in 0..values.size { total += values[rng.below(values.size)].units }
+    for _ in 0..values.size { total += values[draws.below(values.size)].units }
     totals.push(total)
   }
 

@@ -1,8 +1,13 @@
 import ./datasets { Sample, Value, Values }
+import ./seeds { Seed }
 
 fn interval_of(take values: Values, confidence: Percent, resamples: ResampleCount) -> Interval {
-  var rng = random.new(1)
-  interval(BootstrapData { sample: Sample { name: "a", values }, confidence }, resamples, edit rng)
+  var draws = Seed(1).data_draws()
+  interval(
+    BootstrapData { sample: Sample { name: "a", values }, confidence },
+    resamples,
+    edit draws,
+  )
 }
 
 test tail_size {

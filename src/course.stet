@@ -1,5 +1,6 @@
 // Puts the secret, the roster and an assignment together. Seeds are used here and go no further.
 import json { Json }
+import settings { Secret }
 import ./answers { Answer }
 import ./datasets { Dataset }
 import ./roster { StudentId }
@@ -22,7 +23,7 @@ fn numbers(assignment: Assignment) -> List<ExerciseNumber> {
 }
 
 pub fn Course.new(
-  secret: Str,
+  secret: Secret,
   take students: List<StudentId>,
   take assignment: Assignment,
 ) -> Course {

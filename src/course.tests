@@ -1,7 +1,7 @@
-import ./fixtures { week_3 }
+import ./fixtures { test_secret, week_3 }
 
 fn course_of(take students: List<StudentId>, assignment: Str) -> Course {
-  Course("test secret", students, templates.parse(assignment.replace("9999", "19")))
+  Course(test_secret(), students, templates.parse(assignment.replace("9999", "19")))
 }
 
 test "a student's data and answers don't depend on who else is in the class" (
@@ -18,10 +18,10 @@ test "an exercise doesn't depend on the others, or on their order" {
   whole = course_of(["ann"], week_3())
   exercises = whole.assignment.exercises
   reversed =
-    Course("test secret", ["ann"], Assignment { name: "a", exercises: exercises.reversed() })
+    Course(test_secret(), ["ann"], Assignment { name: "a", exercises: exercises.reversed() })
   expect reversed.handout("ann") == whole.handout("ann")
 
-  last_only = Course("test secret", ["ann"], Assignment { name: "b", exercises: [exercises[1]] })
+  last_only = Course(test_secret(), ["ann"], Assignment { name: "b", exercises: [exercises[1]] })
   expect last_only.handout("ann").datasets[0] == whole.handout("ann").datasets[1]
   expect last_only.solve(last_only.handout("ann")).answers[0]
     == whole.solve(whole.handout("ann")).answers[1]

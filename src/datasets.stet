@@ -1,8 +1,7 @@
 // Draws a student's data from a template. It uses integers only, so that a seed gives the same
 // data on every machine.
 import json { Json }
-import random
-import ./seeds { ExerciseNumber }
+import ./seeds { Draws, ExerciseNumber, Seed }
 import ./templates { Alternative, Hundredths, Percent, Population, ResampleCount, Template }
 
 // A value is never more than six standard deviations from its mean.
@@ -25,16 +24,16 @@ pub data Dataset is Json {
   data: Data,
 }
 
-pub fn generate(template: Template, seed: u64) -> Dataset uses nothing {
-  var rng = random.new(seed)
+pub fn generate(template: Template, seed: Seed) -> Dataset uses nothing {
+  var draws = seed.data_draws()
   drawn: Data = match template.design {
     :permutation(design) => {
-      first = draw_sample(design.first, edit rng)
-      second = draw_sample(design.second, edit rng)
+      first = draw_sample(design.first, edit draws)
+      second = draw_sample(design.second, edit draws)
       :permutation(PermutationData { first, second, alternative: design.alternative })
     }
     :bootstrap(design) => {
-      sample = draw_sample(design.sample, edit rng)
+      sample = draw_sample(design.sample, edit draws)
       :bootstrap(BootstrapData { sample, confidence: design.confidence })
     }
   }
@@ -47,9 +46,9 @@ pub fn generate(template: Template, seed: u64) -> Dataset uses nothing {
   }
 }
 
-fn draw_sample(population: Population, edit rng: random.Rng) -> Sample {
+fn draw_sample(population: Population, edit draws: Draws) -> Sample {
   var values = List<Value>()
-  for _ in 0..population.size { values.push(draw_value(population, edit rng)) }
+  for _ in 0..population.size { values.push(draw_value(population, edit draws)) }
   Sample { name: population.name, values }
 }
 
@@ -57,9 +56,9 @@ const steps_per_sd = 65_536
 
 // The sum of twelve uniform draws is close to normal, with a standard deviation of one draw's
 // width. `Rng.normal` won't do, since its last digits may change in a later release.
-fn draw_value(population: Population, edit rng: random.Rng) -> Value {
+fn draw_value(population: Population, edit draws: Draws) -> Value {
   var steps = -6 * (steps_per_sd - 1)
-  for _ in 0..12 { steps += rng.below(steps_per_sd) }
+  for _ in 0..12 { steps += draws.below(steps_per_sd) }
   population.mean + (population.sd * steps).div(steps_per_sd, :half_even)
 }
 

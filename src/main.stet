@@ -84,9 +84,7 @@ fn load(roster_file: cli.File, assignment_file: cli.File) -> Course {
     fail stop(:bad_input, "{assignment_file}: {e}")
   }
 
-  Course(secret.expose(), students, assignment) catch e {
-    fail stop(:bad_input, "{roster_file}: {e}")
-  }
+  Course(secret, students, assignment) catch e { fail stop(:bad_input, "{roster_file}: {e}") }
 }
 
 fn connect(class: Course) -> Server {

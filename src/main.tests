@@ -5,9 +5,10 @@ import server/scenarios {
 }
 import ./course { AnswerSheet, Handout }
 import ./fixtures { week_3 }
-import ./seeds
 
 with scenarios
+
+const anns_first_seed: u64 = 16170102308581791916
 
 // `handouts` has the JSON that each student was dealt. A close takes 12 seconds to take effect.
 shared type FakeServer {
@@ -29,7 +30,7 @@ FakeServer is Peers {
   fn respond(edit self, request: PeerRequest) -> FakeResponse {
     sent = "{request.route} {request.query} {request.header_text} {request.body}"
     expect not sent.contains("test secret")
-    expect not sent.contains("{seeds.CourseKey("test secret").seed("ann", 1)}")
+    expect not sent.contains("{anns_first_seed}")
     if request.header("authorization") != "Bearer teacher" { return FakeResponse { status: 401 } }
 
     match request.route {

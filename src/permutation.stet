@@ -1,7 +1,7 @@
 // A permutation test of the difference between two groups' means. Differences are compared as exact
 // integers, so rounding can't turn a tie into a miss.
-import random
 import ./datasets { PermutationData, Value }
+import ./seeds { Draws }
 import ./templates { Alternative, ResampleCount }
 
 // It isn't reduced, so a reader can see both counts in it.
@@ -16,7 +16,7 @@ pub type Contrast = i128 where -(1 << 100) <= it <= 1 << 100
 
 pub data Outcome { observed: Contrast, p_value: PValue }
 
-pub fn run_test(groups: PermutationData, resamples: ResampleCount, edit rng: random.Rng) -> Outcome
+pub fn run_test(groups: PermutationData, resamples: ResampleCount, edit draws: Draws) -> Outcome
     uses nothing {
   // The p-value comes from exactly that many resamples, compared with the difference it reports.
   claim any p_value(observed, resampled, alternative) returned p {
@@ -35,7 +35,7 @@ pub fn run_test(groups: PermutationData, resamples: ResampleCount, edit rng: ran
   var resampled = List<Contrast>()
   for _ in 0..resamples {
     // The first steps of a Fisher-Yates shuffle, which choose the first group at random.
-    for i in 0..first_size { pool.swap(i, i + rng.below(pool.size - i)) }
+    for i in 0..first_size { pool.swap(i, i + draws.below(pool.size - i)) }
     resampled.push(contrast(pool[..first_size], pool[first_size..]))
   }
 

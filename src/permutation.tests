@@ -1,4 +1,5 @@
 import ./datasets { Sample }
+import ./seeds { Seed }
 import ./templates { Hundredths }
 
 fn p_of(first: [Value], second: [Value], alternative: Alternative, seed: u64 = 1) -> PValue {
@@ -8,8 +9,8 @@ fn p_of(first: [Value], second: [Value], alternative: Alternative, seed: u64 = 1
     alternative,
   }
 
-  var rng = random.new(seed)
-  run_test(groups, 1999, edit rng).p_value
+  var draws = Seed(seed).data_draws()
+  run_test(groups, 1999, edit draws).p_value
 }
 
 test "a tie counts as at least as extreme" {

@@ -4,7 +4,7 @@ import fake_net
 import json
 import test_peers { Step, with_peers }
 import web { Http }
-import ./fixtures { week_3 }
+import ./fixtures { test_secret, week_3 }
 import ./stops { Reason }
 import ./templates
 
@@ -23,7 +23,7 @@ data Run { stopped: Reason?, calls: Text }
 // Runs `publish --close --wait 12s`, which looks at the window once before the close, and up to
 // four times after it. If it had to wait, it checks the data and then looks once more.
 fn publish_against(script: Script) -> Run {
-  class = Course("test secret", ["ann"], templates.parse(week_3().replace("9999", "9")))
+  class = Course(test_secret(), ["ann"], templates.parse(week_3().replace("9999", "9")))
   server = Server(web.Client { site: web.site("http://course:80") }, "week-3")
   var calls = List<Text>()
   outcome = with_peers(

@@ -1,24 +1,46 @@
 // Derives each student's seeds from the course secret. Any change to how that's done would change
 // the data of exercises that have already been dealt.
+//
+// No other module can read the secret, the key, a seed or a generator's state, so none can print
+// or send one. Keep those fields private, and give their types no format.
+import random
+import settings { Secret }
 import sha256
 import siphash
 import ./roster { StudentId }
 
 pub type ExerciseNumber = Int where it >= 1
 
-// The field is private, so no other module can print the key or send it.
 pub type CourseKey { bytes: [u8; 16] }
 
-pub fn CourseKey.new(secret: Str) -> CourseKey {
-  digest = sha256.sha256(secret)
+pub fn CourseKey.new(secret: Secret) -> CourseKey {
+  digest = sha256.sha256(secret.expose())
   var bytes: [u8; 16] = [0; 16]
   for i in 0..16 { bytes[i] = digest[i] }
   CourseKey { bytes }
 }
 
 // The number has a fixed width, so no two pairs of a student and a number hash the same message.
-pub fn CourseKey.seed(self, student: Str, number: ExerciseNumber) -> u64 uses nothing {
-  siphash.siphash(@bytes, concat([u64(number).le_bytes(), student]))
+pub fn CourseKey.seed(self, student: Str, number: ExerciseNumber) -> Seed uses nothing {
+  Seed(siphash.siphash(@bytes, concat([u64(number).le_bytes(), student])))
+}
+
+pub type Seed { bits: u64 }
+
+pub fn Seed.new(bits: u64) -> Seed { Seed { bits } }
+
+// A bare Rng would give away its state, from which the seed can be worked out.
+pub type Draws { rng: random.Rng }
+
+// These are separate streams, since the resamples have to be independent of the data.
+pub fn Seed.data_draws(self) -> Draws { Draws { rng: random.stream(@bits, 0) } }
+pub fn Seed.resample_draws(self) -> Draws { Draws { rng: random.stream(@bits, 1) } }
+
+pub inline fn Draws.below(edit self, limit: Int) -> Int {
+  require limit >= 1
+  claim 0 <= result < limit
+
+  @rng.below(limit)
 }
 
 pub data SharedSeed { first: StudentId, second: StudentId }
@@ -43,7 +65,14 @@ pub spec fn are_unshared(key: CourseKey, students: [StudentId], numbers: [Exerci
 pub fn check_unshared(key: CourseKey, students: [StudentId], numbers: [ExerciseNumber]) {
   claim succeeds == are_unshared(key, students, numbers)
 
-  var owners = Map<u64, StudentId>()
+  // A refusal holds two ids from the roster, and nothing else.
+  claim if fails SharedSeed(refusal) {
+    students.has(refusal.first)
+      and students.has(refusal.second)
+      and refusal == SharedSeed { first: refusal.first, second: refusal.second }
+  }
+
+  var owners = Map<Seed, StudentId>()
   for done, student in students {
     // Each seed so far is recorded under its own student, so a second student with it is caught.
     invariant owns_seeds(owners, key, students[..done], numbers)
@@ -65,7 +94,7 @@ pub fn check_unshared(key: CourseKey, students: [StudentId], numbers: [ExerciseN
 }
 
 spec fn owns_seeds(
-  owners: Map<u64, StudentId>,
+  owners: Map<Seed, StudentId>,
   key: CourseKey,
   students: [StudentId],
   numbers: [ExerciseNumber],
@@ -76,7 +105,7 @@ spec fn owns_seeds(
 }
 
 spec fn has_true_owners(
-  owners: Map<u64, StudentId>,
+  owners: Map<Seed, StudentId>,
   key: CourseKey,
   students: [StudentId],
   numbers: [ExerciseNumber],
