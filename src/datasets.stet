@@ -8,6 +8,9 @@ import ./templates { Alternative, Hundredths, Percent, Population, ResampleCount
 pub type Value = Hundredths where -7_000_000_000 <= it <= 7_000_000_000
 pub type Values = List<Value> where 2 <= it.size <= 100_000
 
+// In hundredths.
+pub spec fn total(values: [Value]) -> Int { values.sum(value => value.units) }
+
 pub data Sample { name: Text, values: Values }
 
 pub data PermutationData { first: Sample, second: Sample, alternative: Alternative }
