@@ -1,5 +1,5 @@
 // A percentile bootstrap interval for a mean.
-import ./datasets { BootstrapData }
+import ./datasets { BootstrapData, Value, Values }
 import ./seeds { Draws }
 import ./templates { Percent, ResampleCount }
 
@@ -8,17 +8,58 @@ pub data Interval { low_total: Int, high_total: Int }
 
 pub fn interval(group: BootstrapData, resamples: ResampleCount, edit draws: Draws) -> Interval
     uses nothing {
-  values = group.sample.values
-  var totals = List<Int>()
-  for _ in 0..resamples {
-    var total = 0
-    for _ in 0..values.size { total += values[draws.below(values.size)].units }
-    totals.push(total)
+  // The ends are those of one set of resamples of this sample.
+  claim resampled_totals.calls.size == 1
+  claim any resampled_totals(source, _, _) returned totals {
+    source == group.sample.values
+      and totals.size == resamples
+      and result == middle(totals, group.confidence)
   }
 
+  middle(resampled_totals(group.sample.values, resamples, edit draws), group.confidence)
+}
+
+fn resampled_totals(values: Values, count: ResampleCount, edit draws: Draws) -> List<Int> {
+  // Each total is that of a new resample of these values.
+  claim before resampled_total(source, _) { source == values }
+  claim result.size == count and resampled_total.calls.size == count
+  claim every i in 0..count { resampled_total.calls[i].result == result[i] }
+
+  var totals = List<Int>()
+  for _ in 0..count { totals.push(resampled_total(values, edit draws)) }
+  totals
+}
+
+fn resampled_total(values: Values, edit draws: Draws) -> Int {
+  // A resample is as large as the sample, and each of its values is drawn from all of them.
+  claim before Draws.below(_, limit) { limit == values.size }
+  claim Draws.below.calls.size == values.size
+  claim result == Draws.below.calls.sum(call => units_at(values, call.result))
+
+  var total = 0
+  for _ in 0..values.size { total += values[draws.below(values.size)].units }
+  total
+}
+
+spec fn units_at(values: [Value], index: Int?) -> Int {
+  if index is some(i) and 0 <= i < values.size { values[i].units } else { 0 }
+}
+
+fn middle(take totals: List<Int>, confidence: Percent) -> Interval {
+  require ResampleCount.of(totals.size) is not none
+  spec all = old totals
+  spec tail = tail_size(all.size, confidence)
+  claim result.low_total == all.sorted()[tail]
+  claim result.high_total == all.sorted()[all.size - 1 - tail]
+
+  // The interval is never backward, and never holds fewer resamples than its confidence promises.
+  claim result.low_total <= result.high_total
+  claim all.count(total => result.low_total <= total <= result.high_total) * 10_000
+    >= all.size * confidence.units
+
   totals.sort()
-  dropped = tail_size(resamples, group.confidence)
-  Interval { low_total: totals[dropped], high_total: totals[resamples - 1 - dropped] }
+  dropped = tail_size(totals.size, confidence)
+  Interval { low_total: totals[dropped], high_total: totals[totals.size - 1 - dropped] }
 }
 
 // Returns how many resamples to drop from each end.

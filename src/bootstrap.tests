@@ -1,4 +1,4 @@
-import ./datasets { Sample, Value, Values }
+import ./datasets { Sample }
 import ./seeds { Seed }
 
 fn interval_of(take values: Values, confidence: Percent, resamples: ResampleCount) -> Interval {
@@ -33,4 +33,12 @@ test "an interval is in order, and within the sample's range" (
 ) {
   ends = interval_of([a, b], confidence, 1 + Int(extra))
   expect 2 * min(a, b).units <= ends.low_total <= ends.high_total <= 2 * max(a, b).units
+}
+
+test "the ends are counted in from each end of the sorted totals" {
+  totals: List<Int> = [70, 10, 100, 40, 90, 30, 60, 20, 80, 50]
+  expect middle(totals, 80) == Interval { low_total: 20, high_total: 90 }
+  expect middle(totals, 80.01) == Interval { low_total: 10, high_total: 100 }
+  expect middle(totals, 0.01) == Interval { low_total: 50, high_total: 60 }
+  expect middle([7], 95) == Interval { low_total: 7, high_total: 7 }
 }
