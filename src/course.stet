@@ -27,6 +27,12 @@ pub fn Course.new(
   take students: List<StudentId>,
   take assignment: Assignment,
 ) -> Course {
+  claim if succeeds {
+    result.key == CourseKey(secret)
+      and result.students == old students
+      and result.assignment == old assignment
+  }
+
   key = CourseKey(secret)
   seeds.check_unshared(key, students, numbers(assignment))
   Course { key, students, assignment }
@@ -39,6 +45,17 @@ pub data AnswerSheet is Json { student: StudentId, answers: List<Answer> }
 
 // The exercises are in order of their numbers, so rearranging the templates changes nothing.
 pub fn Course.handout(self, student: StudentId) -> Handout uses nothing {
+  claim result == Handout { student, datasets: result.datasets }
+
+  // There's one dataset for each exercise, made from just its template and this student's seed.
+  claim result.datasets.size == @assignment.exercises.size
+  claim every template in @assignment.exercises {
+    any dataset in result.datasets {
+      dataset.follows(template)
+        and dataset == datasets.generate(template, @key.seed(student, template.number))
+    }
+  }
+
   drawn = @assignment.exercises.map(
     template => datasets.generate(template, @key.seed(student, template.number))
   )
@@ -46,6 +63,14 @@ pub fn Course.handout(self, student: StudentId) -> Handout uses nothing {
 }
 
 pub fn Course.solve(self, handout: Handout) -> AnswerSheet uses nothing {
+  claim result == AnswerSheet { student: handout.student, answers: result.answers }
+
+  // There's one answer for each dataset, worked out from just that and this student's seed.
+  claim result.answers.size == handout.datasets.size
+  claim every i, dataset in handout.datasets {
+    result.answers[i] == answers.solve(dataset, @key.seed(handout.student, dataset.number))
+  }
+
   solved = handout.datasets.map(
     dataset => answers.solve(dataset, @key.seed(handout.student, dataset.number))
   )

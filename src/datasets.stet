@@ -28,6 +28,8 @@ pub data Dataset is Json {
 }
 
 pub fn generate(template: Template, seed: Seed) -> Dataset uses nothing {
+  claim result.follows(template)
+
   var draws = seed.data_draws()
   drawn: Data = match template.design {
     :permutation(design) => {
@@ -49,7 +51,46 @@ pub fn generate(template: Template, seed: Seed) -> Dataset uses nothing {
   }
 }
 
+// All but the values is copied from the template, so nothing else can depend on the seed. Whole
+// records are compared, so that a new field has to be accounted for here.
+pub spec fn Dataset.follows(self, template: Template) -> Bool {
+  self == Dataset {
+    number: template.number,
+    question: template.question,
+    resamples: template.resamples,
+    data: @data,
+  }
+    and match (@data, template.design) {
+      (:permutation(groups), :permutation(design)) => {
+        groups == PermutationData {
+          first: groups.first,
+          second: groups.second,
+          alternative: design.alternative,
+        }
+          and groups.first.is_from(design.first)
+          and groups.second.is_from(design.second)
+      }
+      (:bootstrap(group), :bootstrap(design)) => {
+        group == BootstrapData { sample: group.sample, confidence: design.confidence }
+          and group.sample.is_from(design.sample)
+      }
+      else => false
+    }
+}
+
+spec fn Sample.is_from(self, population: Population) -> Bool {
+  self == Sample { name: population.name, values: @values }
+    and @values.size == population.size
+    and every value in @values { is_in_reach(value, population) }
+}
+
+spec fn is_in_reach(value: Value, population: Population) -> Bool {
+  -6 * population.sd.units <= value.units - population.mean.units <= 6 * population.sd.units
+}
+
 fn draw_sample(population: Population, edit draws: Draws) -> Sample {
+  claim result.is_from(population)
+
   var values = List<Value>()
   for _ in 0..population.size { values.push(draw_value(population, edit draws)) }
   Sample { name: population.name, values }
@@ -60,6 +101,8 @@ const steps_per_sd = 65_536
 // The sum of twelve uniform draws is close to normal, with a standard deviation of one draw's
 // width. `Rng.normal` won't do, since its last digits may change in a later release.
 fn draw_value(population: Population, edit draws: Draws) -> Value {
+  claim is_in_reach(result, population)
+
   var steps = -6 * (steps_per_sd - 1)
   for _ in 0..12 { steps += draws.below(steps_per_sd) }
   population.mean + (population.sd * steps).div(steps_per_sd, :half_even)

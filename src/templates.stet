@@ -39,6 +39,8 @@ pub data Assignment is Json { name: AssignmentName, exercises: List<Template> }
     has_unique_numbers(exercises), "has two exercises with the same number"
 
 fn has_unique_numbers(exercises: [Template]) -> Bool {
+  claim result == exercises.all_distinct(exercise => exercise.number)
+
   Set.of(exercises.map(exercise => exercise.number)).size == exercises.size
 }
 
