@@ -20,16 +20,35 @@ pub fn deal(server: Server, class: Course) -> Size {
 
 // Returns the handouts that the server lacks, and fails if it holds a different one for anybody.
 pub fn undealt(server: Server, handouts: [Handout]) -> List<Handout> {
+  claim if succeeds {
+    every handout in handouts { result.has(handout) or was_seen(server, handout) }
+  }
+
   dealt = tasks.map(handouts, max_tasks: calls_at_once, handout => is_dealt(server, handout))
+  prove every i in 0..handouts.size {
+    if dealt[i] { was_seen(server, handouts[i]) }
+  }
+
   var missing = List<Handout>()
   for i, handout in handouts {
+    invariant every j in 0..i { dealt[j] or missing.has(handouts[j]) }
+
     if not dealt[i] { missing.push(handout) }
   }
 
   missing
 }
 
+// This server has been asked what it holds for the student, and replied with this very handout.
+pub spec fn was_seen(server: Server, handout: Handout) -> Bool {
+  any Server.handout(asked, student) returned some(held) {
+    identical(asked, server) and student == handout.student and held == handout
+  }
+}
+
 fn is_dealt(server: Server, handout: Handout) -> Bool {
+  claim if succeeds { result == was_seen(server, handout) }
+
   found = server.handout(handout.student) catch e {
     fail stop(:server_failed, "can't look up the datasets of {handout.student}: {e}")
   }

@@ -28,6 +28,13 @@ claim before Server.put_key(server, _) {
     and server.assignment == web.path_safe(class.assignment.name)
 }
 
+// A key is only sent by `publish`, whose claims are then about the course that was loaded.
+claim never uses Server.put_key except [publishing.publish]
+
+claim before publishing.publish(_, class, _, _) {
+  last load returned loaded and identical(loaded, class)
+}
+
 // The window is only closed if the command line says --close.
 claim before Server.request_close(_) {
   any cli.read<Command>(_, _, _, _, _) returned :publish(options) { options.close }

@@ -26,6 +26,8 @@ fn FakeServer.schedule_close(edit self, at: Moment) { @closes_at = at }
 
 fn FakeServer.delete_datasets(edit self) { @handouts.clear() }
 
+fn FakeServer.overwrite(edit self, student: Str, handout: Str) { @handouts[student] = handout }
+
 FakeServer is Peers {
   fn respond(edit self, request: PeerRequest) -> FakeResponse {
     sent = "{request.route} {request.query} {request.header_text} {request.body}"
@@ -250,6 +252,24 @@ test "the window isn't closed for a key that wouldn't match what was dealt" {
     write_file("roster", "id\nann\nbo\ncy\n")
     expect run_command("publish roster week --close")
       == refusal(4, `"cy" hasn't been dealt, so run deal first`)
+    expect Peers.closes_at is none and Peers.key is none
+  })
+}
+
+test "no key is sent if anything that the last student holds has been altered" {
+  after_dealing(() => {
+    held = Peers.handouts.get("bo") else panic("bo was dealt")
+    anns = Peers.handouts.get("ann") else panic("ann was dealt")
+    :bootstrap(group) = held_datasets("bo")[1].data else panic("exercise 2 is a bootstrap")
+    value = group.sample.values[7]
+    (altered, exit_code) = each(
+      (held.replace("{value}]", "{value + 0.01}]"), 4),
+      (held.replace(`"resamples":99`, `"resamples":98`), 4),
+      (anns.replace(`"ann"`, `"bo"`), 4),
+      (held.replace("{value}]", "{value}1]"), 3),  // A third decimal place isn't rounded away.
+    )
+    Peers.overwrite("bo", altered)
+    expect run_command("publish roster week --close").exit_code == exit_code
     expect Peers.closes_at is none and Peers.key is none
   })
 }

@@ -12,6 +12,23 @@ pub fn publish(server: Server, class: Course, should_close: Bool, wait: Duration
   claim if not should_close { Server.request_close never called }
   claim if succeeds { Server.put_key returned _ }
 
+  // The key has one sheet for each student, and it answers the very data that the server holds.
+  claim before Server.put_key(to, sheets) {
+    identical(to, server)
+      and sheets.size == class.students.size
+      and every i, student in class.students {
+        handout = class.handout(student)
+        dealing.was_seen(server, handout) and sheets[i] == class.solve(handout)
+      }
+  }
+
+  // What the server held before a wait doesn't count.
+  claim before Server.put_key(_, _) {
+    after wait_until_closed returned :after_a_wait {
+      every student in class.students { dealing.was_seen(server, class.handout(student)) }
+    }
+  }
+
   // All that could go wrong with the key comes first, so that the window isn't closed in vain.
   handouts = class.students.map(student => class.handout(student))
   check_dealt(server, handouts)
@@ -30,6 +47,10 @@ pub fn publish(server: Server, class: Course, should_close: Bool, wait: Duration
 }
 
 fn check_dealt(server: Server, handouts: [Handout]) {
+  claim if succeeds {
+    every handout in handouts { dealing.was_seen(server, handout) }
+  }
+
   if dealing.undealt(server, handouts).first() is some(missing) {
     fail stop(:data_differs, "{missing.student} hasn't been dealt, so run deal first")
   }
@@ -46,8 +67,12 @@ fn close(server: Server) {
 type FoundClosed = at_once | after_a_wait
 
 fn wait_until_closed(server: Server, deadline: MonotonicTime) -> FoundClosed {
+  claim if succeeds { (result is :at_once) == (Server.window.calls.size == 1) }
+
   var found = FoundClosed.at_once
   loop {
+    invariant (found is :at_once) == (Server.window.calls.size == 0)
+
     problem = {
       window = server.window()
       if window is :closed { return found }
