@@ -85,11 +85,37 @@ pub SameData is Shown {
   }
 }
 
+// No two students have the same data for an exercise.
+pub spec fn all_differ(handouts: [Handout]) -> Bool {
+  every one in handouts {
+    every other in handouts {
+      every a in one.datasets {
+        every b in other.datasets { one.student == other.student or not datasets.are_alike(a, b) }
+      }
+    }
+  }
+}
+
 // Different seeds can still draw the same values, if a template leaves few to choose from.
 pub fn find_same_data(handouts: [Handout]) -> SameData? {
-  var owners = Map<(ExerciseNumber, List<List<datasets.Value>>), StudentId>()
-  for handout in handouts {
-    for dataset in handout.datasets {
+  claim (result is none) == all_differ(handouts)
+
+  var owners = Owners()
+  for done, handout in handouts {
+    invariant every earlier in handouts[..done] {
+      owns_data(owners, earlier.student, earlier.datasets)
+    }
+
+    invariant has_true_owners(owners, handouts)
+
+    for at, dataset in handout.datasets {
+      invariant every earlier in handouts[..done] {
+        owns_data(owners, earlier.student, earlier.datasets)
+      }
+
+      invariant owns_data(owners, handout.student, handout.datasets[..at])
+      invariant has_true_owners(owners, handouts)
+
       owner = owners.get_or_insert((dataset.number, dataset.sorted_groups()), handout.student)
       if owner != handout.student {
         return SameData { first: owner, second: handout.student, number: dataset.number }
@@ -98,4 +124,25 @@ pub fn find_same_data(handouts: [Handout]) -> SameData? {
   }
 
   none
+}
+
+type Problem = (ExerciseNumber, List<List<datasets.Value>>)
+type Owners = Map<Problem, StudentId>
+
+spec fn poses(dataset: Dataset, problem: Problem) -> Bool {
+  problem.0 == dataset.number and problem.1 == dataset.sorted_values()
+}
+
+spec fn owns_data(owners: Owners, student: StudentId, dealt: [Dataset]) -> Bool {
+  every dataset in dealt {
+    any problem, owner in owners { poses(dataset, problem) and owner == student }
+  }
+}
+
+spec fn has_true_owners(owners: Owners, handouts: [Handout]) -> Bool {
+  every problem, owner in owners {
+    any handout in handouts {
+      handout.student == owner and any dataset in handout.datasets { poses(dataset, problem) }
+    }
+  }
 }

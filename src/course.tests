@@ -35,6 +35,31 @@ fn handout_of(student: StudentId, number: ExerciseNumber, take values: datasets.
   }
 }
 
+fn split_of(
+  student: StudentId,
+  take first: datasets.Values,
+  take second: datasets.Values,
+) -> Handout {
+  groups = datasets.PermutationData {
+    first: datasets.Sample { name: "a", values: first },
+    second: datasets.Sample { name: "b", values: second },
+    alternative: :less,
+  }
+
+  Handout {
+    student,
+    datasets: [Dataset { number: 1, question: "", resamples: 9, data: :permutation(groups) }],
+  }
+}
+
+test "two groups are the same data only if each has the same values" {
+  ann = split_of("ann", [1, 2], [3, 4])
+  expect find_same_data([ann, split_of("bo", [1, 3], [2, 4]), split_of("cy", [1, 2], [3, 5])])
+    is none
+  expect find_same_data([ann, split_of("bo", [2, 1], [4, 3])])
+    == SameData { first: "ann", second: "bo", number: 1 }
+}
+
 test "the same values in another order are the same data" {
   ann = handout_of("ann", 1, [1, 2])
   expect find_same_data([ann, handout_of("bo", 1, [1, 3]), handout_of("cy", 2, [1, 2])]) is none

@@ -108,11 +108,49 @@ fn draw_value(population: Population, edit draws: Draws) -> Value {
   population.mean + (population.sd * steps).div(steps_per_sd, :half_even)
 }
 
+// They're for the same exercise, and each group has the same values, in any order.
+pub spec fn are_alike(one: Dataset, other: Dataset) -> Bool {
+  one.number == other.number and match (one.data, other.data) {
+    (:permutation(a), :permutation(b)) => is_permutation(a.first.values, b.first.values)
+      and is_permutation(a.second.values, b.second.values)
+    (:bootstrap(a), :bootstrap(b)) => is_permutation(a.sample.values, b.sample.values)
+    else => false
+  }
+}
+
 // Returns each group's values in order of size. Two datasets for which these are equal pose the
 // same problem, however their rows are arranged.
 pub fn Dataset.sorted_groups(self) -> List<List<Value>> {
+  claim result == @sorted_values()
+
   match @data {
     :permutation(groups) => [groups.first.values.sorted(), groups.second.values.sorted()]
     :bootstrap(group) => [group.sample.values.sorted()]
   }
+}
+
+pub spec fn Dataset.sorted_values(self) -> [[Value]] {
+  match @data {
+    :permutation(groups) => [groups.first.values.sorted(), groups.second.values.sorted()]
+    :bootstrap(group) => [group.sample.values.sorted()]
+  }
+}
+
+pub proof fn sorting_shows_likeness(one: Dataset, other: Dataset) {
+  about are_alike(one, other)
+  claim are_alike(one, other)
+    == (one.number == other.number and one.sorted_values() == other.sorted_values())
+
+  if (one.data, other.data) is (:permutation(a), :permutation(b)) {
+    sorts_agree(a.first.values, b.first.values)
+    sorts_agree(a.second.values, b.second.values)
+  }
+
+  if (one.data, other.data) is (:bootstrap(a), :bootstrap(b)) {
+    sorts_agree(a.sample.values, b.sample.values)
+  }
+}
+
+proof fn sorts_agree(a: Values, b: Values) {
+  claim is_permutation(a, b) == (a.sorted() == b.sorted())
 }
