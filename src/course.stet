@@ -85,20 +85,18 @@ pub SameData is Shown {
   }
 }
 
-// No two students have the same data for an exercise.
-pub spec fn all_differ(handouts: [Handout]) -> Bool {
-  every one in handouts {
-    every other in handouts {
-      every a in one.datasets {
-        every b in other.datasets { one.student == other.student or not datasets.are_alike(a, b) }
-      }
-    }
+// If these are for two students, they don't have the same data for any exercise.
+pub spec fn differ(one: Handout, other: Handout) -> Bool {
+  one.student == other.student or every a in one.datasets {
+    every b in other.datasets { not datasets.are_alike(a, b) }
   }
 }
 
 // Different seeds can still draw the same values, if a template leaves few to choose from.
 pub fn find_same_data(handouts: [Handout]) -> SameData? {
-  claim (result is none) == all_differ(handouts)
+  claim (result is none) == every one in handouts {
+    every other in handouts { differ(one, other) }
+  }
 
   var owners = Owners()
   for done, handout in handouts {

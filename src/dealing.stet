@@ -8,6 +8,32 @@ const calls_at_once = 8
 
 // Returns how many students had nothing yet. It's safe to run again, or for a longer roster.
 pub fn deal(server: Server, class: Course) -> Size {
+  // All that's posted is a student's own handout.
+  claim before Server.add_handout(to, handout) {
+    identical(to, server)
+      and class.students.has(handout.student)
+      and handout == class.handout(handout.student)
+  }
+
+  // Nothing is posted if two students would get the same data.
+  claim before Server.add_handout(_, _) {
+    every one in class.students {
+      every other in class.students { course.differ(class.handout(one), class.handout(other)) }
+    }
+  }
+
+  // Nothing is posted until everyone is known to have their own data, or none.
+  claim before Server.add_handout(_, _) {
+    every student in class.students {
+      was_seen(server, class.handout(student)) or Server.handout(server, student) returned none
+    }
+  }
+
+  // Nobody is left out.
+  claim if succeeds {
+    every student in class.students { has_reached(server, class.handout(student)) }
+  }
+
   handouts = class.students.map(student => class.handout(student))
   if course.find_same_data(handouts) is some(same) { fail stop(:bad_input, "{same}") }
 
@@ -15,6 +41,7 @@ pub fn deal(server: Server, class: Course) -> Size {
   // data from it.
   missing = undealt(server, handouts)
   _ = tasks.map(missing, max_tasks: calls_at_once, handout => post(server, handout))
+  prove every i in 0..missing.size { has_reached(server, missing[i]) }
   missing.size
 }
 
@@ -24,14 +51,27 @@ pub fn undealt(server: Server, handouts: [Handout]) -> List<Handout> {
     every handout in handouts { result.has(handout) or was_seen(server, handout) }
   }
 
+  claim if succeeds {
+    every handout in result {
+      handouts.has(handout) and Server.handout(server, handout.student) returned none
+    }
+  }
+
   dealt = tasks.map(handouts, max_tasks: calls_at_once, handout => is_dealt(server, handout))
   prove every i in 0..handouts.size {
-    if dealt[i] { was_seen(server, handouts[i]) }
+    if dealt[i] {
+      was_seen(server, handouts[i])
+    } else {
+      Server.handout(server, handouts[i].student) returned none
+    }
   }
 
   var missing = List<Handout>()
   for i, handout in handouts {
     invariant every j in 0..i { dealt[j] or missing.has(handouts[j]) }
+    invariant every found in missing {
+      any j in 0..i { found == handouts[j] and not dealt[j] }
+    }
 
     if not dealt[i] { missing.push(handout) }
   }
@@ -48,6 +88,7 @@ pub spec fn was_seen(server: Server, handout: Handout) -> Bool {
 
 fn is_dealt(server: Server, handout: Handout) -> Bool {
   claim if succeeds { result == was_seen(server, handout) }
+  claim if succeeds and not result { Server.handout(server, handout.student) returned none }
 
   found = server.handout(handout.student) catch e {
     fail stop(:server_failed, "can't look up the datasets of {handout.student}: {e}")
@@ -64,7 +105,13 @@ fn is_dealt(server: Server, handout: Handout) -> Bool {
   true
 }
 
+spec fn has_reached(server: Server, handout: Handout) -> Bool {
+  was_seen(server, handout) or Server.add_handout(server, handout) returned true
+}
+
 fn post(server: Server, handout: Handout) {
+  claim if succeeds { has_reached(server, handout) }
+
   was_added = server.add_handout(handout) catch e {
     fail stop(
       :server_failed,

@@ -35,6 +35,15 @@ claim before publishing.publish(_, class, _, _) {
   last load returned loaded and identical(loaded, class)
 }
 
+// Likewise, datasets are only posted by `deal`, and below the assignment that they're for.
+claim never uses Server.add_handout except [dealing.deal]
+
+claim before dealing.deal(server, class) {
+  last load returned loaded
+    and identical(loaded, class)
+    and server.assignment == web.path_safe(class.assignment.name)
+}
+
 // The window is only closed if the command line says --close.
 claim before Server.request_close(_) {
   any cli.read<Command>(_, _, _, _, _) returned :publish(options) { options.close }
