@@ -92,6 +92,13 @@ fn read_input(file: cli.File) -> Text {
 }
 
 fn load(roster_file: cli.File, assignment_file: cli.File) -> Course {
+  claim if succeeds {
+    last roster.parse returned students
+      and result.students == students
+      and last templates.parse returned assignment
+      and result.assignment == assignment
+  }
+
   secret = settings.secret("COURSE_SECRET") else fail stop(:bad_input, "COURSE_SECRET isn't set")
   roster_text = read_input(roster_file)
   assignment_text = read_input(assignment_file)

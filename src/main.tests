@@ -15,6 +15,7 @@ shared type FakeServer {
   handouts: Map<Text, Text> = Map(),
   closes_at: Moment? = none,
   key: Text? = none,
+  received: List<Text> = [],
 }
 
 fn FakeServer.window_at(self, now: Moment) -> Text {
@@ -26,11 +27,14 @@ fn FakeServer.schedule_close(edit self, at: Moment) { @closes_at = at }
 
 fn FakeServer.delete_datasets(edit self) { @handouts.clear() }
 
+fn FakeServer.start_over(edit self) { self = FakeServer {} }
+
 fn FakeServer.overwrite(edit self, student: Str, handout: Str) { @handouts[student] = handout }
 
 FakeServer is Peers {
   fn respond(edit self, request: PeerRequest) -> FakeResponse {
     sent = "{request.route} {request.query} {request.header_text} {request.body}"
+    @received.push(sent)
     expect not sent.contains("test secret")
     expect not sent.contains("{anns_first_seed}")
     if request.header("authorization") != "Bearer teacher" { return FakeResponse { status: 401 } }
@@ -294,7 +298,8 @@ test "no key is sent for data that was deleted, or dealt again, while publish wa
 
 test "whatever fails, the key never comes early, and publishing again finishes the job" {
   after_dealing(() => {
-    run = simulate(() => run_command("publish roster week --close"))
+    wait = each("1m", "5s")  // The close takes longer than the second.
+    run = simulate(() => run_command("publish roster week --close --wait {wait}"))
     if run.exit_code == 0 { expect_whole_key() }
     if run.exit_code == 1 { expect Peers.key is none }
 
@@ -309,5 +314,42 @@ test "two teachers can publish at once" {
       simulate(only: [], () => tasks.map_index(2, _ => run_command("publish roster week --close")))
     expect runs.all(run => run.exit_code == 0)
     expect_whole_key()
+  })
+}
+
+// ## The secret
+
+const punctuation = ascii_set(" \r\n\":,/[]\{\}")
+
+// Drops each number that's as short as a value or an answer. A seed is far longer.
+fn outline(text: Str) -> Text {
+  text.split_in(punctuation).filter(word => word.size > 8 or word.to_float() is none).join(" ")
+}
+
+// Outlines all that's printed and sent in a course, including its refusals.
+fn course_outline(secret: Str) -> List<Text> {
+  Peers.start_over()
+  commands = [
+    ("publish roster week", 4),
+    ("deal roster week", 0),
+    ("deal roster changed", 4),
+    ("regrade roster week ann", 0),
+    ("regrade roster week nobody", 2),
+    ("publish roster week", 1),
+    ("publish roster week --close", 0),
+  ]
+  printed = commands.map(((command, exit_code)) => {
+    run = run_command("COURSE_SECRET={secret} {command}")
+    expect run.exit_code == exit_code
+    outline(run.stdout + run.stderr)
+  })
+
+  printed + Peers.received.map(request => outline(request)).sorted()
+}
+
+test "the secret changes nothing that's sent or printed, apart from the values and the answers" {
+  with_dealer(() => {
+    write_file("changed", week_3())
+    expect course_outline("apple") == course_outline("banana")
   })
 }

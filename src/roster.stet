@@ -19,6 +19,8 @@ pub RosterError is Shown {
 // Returns the ids in the file's order. Spaces around an id are dropped, so that a stray one can't
 // change a student's seed.
 pub fn parse(text: Str) -> List<StudentId> {
+  claim if succeeds { result.size > 0 and result.all_distinct(student => student) }
+
   students = csv.decode<Row>(text, ',', csv.RecordOptions { trim_cells: true }).map(row => row.id)
   if students.is_empty() { fail RosterError.empty }
 
