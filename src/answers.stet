@@ -16,6 +16,7 @@ pub Finding is Json { tag = :member("type") }
 pub data Answer is Json { number: ExerciseNumber, answer: Finding }
 
 pub fn solve(dataset: Dataset, seed: Seed) -> Answer uses nothing {
+  claim never panics
   claim result.number == dataset.number
   claim permutation.run_test.calls.size + bootstrap.interval.calls.size == 1
 
@@ -54,6 +55,9 @@ pub fn solve(dataset: Dataset, seed: Seed) -> Answer uses nothing {
     :permutation(groups) => {
       outcome = permutation.run_test(groups, dataset.resamples, edit draws)
       scale = groups.first.values.size * groups.second.values.size
+      proof datasets.total_is_bounded(groups.first.values)
+      proof datasets.total_is_bounded(groups.second.values)
+      prove -1_400_000_000_000 * scale <= outcome.observed <= 1_400_000_000_000 * scale
       :permutation(PermutationAnswer {
         difference_in_means: quotient(outcome.observed, scale),
         p_value: "{outcome.p_value}",

@@ -16,6 +16,10 @@ pub fn interval(group: BootstrapData, resamples: ResampleCount, edit draws: Draw
       and result == middle(totals, group.confidence)
   }
 
+  // Neither end is a mean below the sample's least value or above its greatest.
+  claim is_possible(result.low_total, group.sample.values)
+  claim is_possible(result.high_total, group.sample.values)
+
   middle(resampled_totals(group.sample.values, resamples, edit draws), group.confidence)
 }
 
@@ -24,6 +28,7 @@ fn resampled_totals(values: Values, count: ResampleCount, edit draws: Draws) -> 
   claim before resampled_total(source, _) { source == values }
   claim result.size == count and resampled_total.calls.size == count
   claim every i in 0..count { resampled_total.calls[i].result == result[i] }
+  claim every total in result { is_possible(total, values) }
 
   var totals = List<Int>()
   for _ in 0..count { totals.push(resampled_total(values, edit draws)) }
@@ -35,10 +40,23 @@ fn resampled_total(values: Values, edit draws: Draws) -> Int {
   claim before Draws.below(_, limit) { limit == values.size }
   claim Draws.below.calls.size == values.size
   claim result == Draws.below.calls.sum(call => units_at(values, call.result))
+  claim is_possible(result, values)
 
   var total = 0
-  for _ in 0..values.size { total += values[draws.below(values.size)].units }
+  for drawn in 0..values.size {
+    invariant least(values) * drawn <= total <= greatest(values) * drawn
+
+    total += values[draws.below(values.size)].units
+  }
+
   total
+}
+
+spec fn least(values: Values) -> Int { values.min()?.units else 0 }
+spec fn greatest(values: Values) -> Int { values.max()?.units else 0 }
+
+spec fn is_possible(total: Int, values: Values) -> Bool {
+  least(values) * values.size <= total <= greatest(values) * values.size
 }
 
 spec fn units_at(values: [Value], index: Int?) -> Int {

@@ -11,6 +11,10 @@ pub type Values = List<Value> where 2 <= it.size <= 100_000
 // In hundredths.
 pub spec fn total(values: [Value]) -> Int { values.sum(value => value.units) }
 
+pub proof fn total_is_bounded(values: Values) {
+  claim -700_000_000_000 * values.size <= total(values) <= 700_000_000_000 * values.size
+}
+
 pub data Sample { name: Text, values: Values }
 
 pub data PermutationData { first: Sample, second: Sample, alternative: Alternative }
@@ -28,6 +32,7 @@ pub data Dataset is Json {
 }
 
 pub fn generate(template: Template, seed: Seed) -> Dataset uses nothing {
+  claim never panics
   claim result.follows(template)
 
   var draws = seed.data_draws()
