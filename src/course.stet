@@ -100,6 +100,7 @@ pub fn find_same_data(handouts: [Handout]) -> SameData? {
 
   var owners = Owners()
   for done, handout in handouts {
+    // Each dataset so far is recorded under its own student, so a second student with it is caught.
     invariant every earlier in handouts[..done] {
       owns_data(owners, earlier.student, earlier.datasets)
     }

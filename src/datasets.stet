@@ -146,11 +146,13 @@ pub proof fn sorting_shows_likeness(one: Dataset, other: Dataset) {
   claim are_alike(one, other)
     == (one.number == other.number and one.sorted_values() == other.sorted_values())
 
+  // Two permutation datasets are compared a group at a time.
   if (one.data, other.data) is (:permutation(a), :permutation(b)) {
     sorts_agree(a.first.values, b.first.values)
     sorts_agree(a.second.values, b.second.values)
   }
 
+  // A bootstrap has just the one group.
   if (one.data, other.data) is (:bootstrap(a), :bootstrap(b)) {
     sorts_agree(a.sample.values, b.sample.values)
   }

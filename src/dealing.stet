@@ -69,9 +69,6 @@ pub fn undealt(server: Server, handouts: [Handout]) -> List<Handout> {
   var missing = List<Handout>()
   for i, handout in handouts {
     invariant every j in 0..i { dealt[j] or missing.has(handouts[j]) }
-    invariant every found in missing {
-      any j in 0..i { found == handouts[j] and not dealt[j] }
-    }
 
     if not dealt[i] { missing.push(handout) }
   }

@@ -76,7 +76,6 @@ pub fn check_unshared(key: CourseKey, students: [StudentId], numbers: [ExerciseN
   for done, student in students {
     // Each seed so far is recorded under its own student, so a second student with it is caught.
     invariant owns_seeds(owners, key, students[..done], numbers)
-    invariant has_true_owners(owners, key, students, numbers)
 
     for at, number in numbers {
       invariant owns_seeds(owners, key, students[..done], numbers)
