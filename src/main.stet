@@ -44,9 +44,11 @@ claim before dealing.deal(server, class) {
     and server.assignment == web.path_safe(class.assignment.name)
 }
 
-// The window is only closed if the command line says --close.
-claim before Server.request_close(_) {
+// Only this assignment's window is ever closed, and only if the command line says --close.
+claim before Server.request_close(server) {
   any cli.read<Command>(_, _, _, _, _) returned :publish(options) { options.close }
+    and last load returned class
+    and server.assignment == web.path_safe(class.assignment.name)
 }
 
 // Nothing else reaches the network, and only these two commands work out any answers.
