@@ -4,6 +4,7 @@
 - **Which course server?** SPEC.md names no API, so the dealer defines a small one. A real server may need an adapter, or changes to src/course_server.stet.
 - **Who closes the window?** SPEC.md speaks both of the window closing on the server and of a call that closes it. The dealer only asks for the close when it's told to, so that a publish that's run too early can't cut the students' time short.
 - **What if two students' seeds collide?** No function from any id to 64 bits can avoid it, and giving one of them another seed would make their data depend on the roster. So the dealer refuses that roster. For 1,000 students and 10 exercises, the odds are about 1 in 400 billion.
+- **Can the server refuse a key that's out of date?** The dealer looks at the datasets and the window before it sends the key, but either could change in between. Only the server could rule that out, and this API has no way to ask it to.
 - **Do exercise numbers start again in each assignment?** SPEC.md makes the seed from the secret, the student and the number alone. So a later assignment that repeats a number and its template repeats the data too, and its answers are already published. The dealer can't see that, so number the exercises through the whole course.
 
 ## Rules that must always hold
@@ -19,8 +20,9 @@
 - An id or an assignment's name that can't be part of a path, such as `..` or one with a slash, is sent there as `~~` and its bytes in hex.
 - Any change to a dealt exercise, even to its wording, stops `deal` and `publish`, and so does adding or removing one. To deal again, rename the assignment or delete its datasets on the server.
 - `publish` doesn't close the window unless everyone in the roster has been dealt.
-- If `publish` had to wait for the window, it checks everyone's data again, and then looks at the window once more.
+- If `publish` had to wait for the window, it checks everyone's data again, and then looks at the window once more. An outage during that check ends it, even with `--wait` time left.
 - The key covers the roster that `publish` was given, and replaces any earlier key.
+- Seeds and data are only compared within the roster that a command is given, so deal a whole class from one roster.
 - `deal` doesn't look at the window, so a late student can be dealt after it has closed.
 - `regrade` refuses a student who isn't in the roster. It can't tell that the secret is wrong, so compare its datasets with the student's.
 - A resample that ties with the observed difference counts as extreme, and a two-sided test compares absolute differences. A p-value isn't reduced.
