@@ -11,6 +11,7 @@ const poll_interval = 5s
 pub fn publish(server: Server, class: Course, should_close: Bool, wait: Duration) {
   claim if not should_close { Server.request_close never called }
   claim if succeeds { Server.put_key returned _ }
+  claim Server.put_key.calls.size <= 1
 
   // The key has one sheet for each student, and it answers the very data that the server holds.
   claim before Server.put_key(to, sheets) {
