@@ -2,6 +2,7 @@
 import client
 import fake_net
 import json
+import settings { Secret }
 import test_peers { Step, with_peers }
 import web { Http }
 import ./fixtures { test_secret, week_3 }
@@ -15,7 +16,12 @@ data Reply { status: Int = 200, body: Text = "", after_ms: Int = 10 }
 fn state(name: Str) -> Reply { Reply { body: "\{\"state\": \"{name}\"\}" } }
 
 // `windows` has the replies to each look at the window, and its last one is repeated.
-data Script { windows: List<Reply>, close: Reply = Reply {}, key: Reply = Reply {} }
+data Script {
+  windows: List<Reply>,
+  close: Reply = Reply {},
+  key: Reply = Reply {},
+  is_dealt_again: Bool = false,  // just after the first look at the datasets
+}
 
 // `calls` names each call after those for the datasets, and `stopped` is none for a success.
 data Run { stopped: Reason?, calls: Text }
@@ -25,7 +31,8 @@ data Run { stopped: Reason?, calls: Text }
 fn publish_against(script: Script) -> Run {
   class = Course(test_secret(), ["ann"], templates.parse(week_3().replace("9999", "9")))
   server = Server(web.Client { site: web.site("http://course:80") }, "week-3")
-  var calls = List<Text>()
+  dealt_again = Course(Secret.of("other"), class.students, class.assignment).handout("ann")
+  var held = class.handout("ann"), calls = List<Text>()
   outcome = with_peers(
     10m,
     [test_peers.Server { port: 80 }],
@@ -33,7 +40,9 @@ fn publish_against(script: Script) -> Run {
     (_, received) => {
       request = test_peers.read_http_message(edit received) else return []
       if request.starts_with("GET /assignments/week-3/datasets/ann ") {
-        return steps(Reply { body: json.encode(class.handout("ann")) })
+        body = json.encode(held)
+        if script.is_dealt_again { held = dealt_again }
+        return steps(Reply { body })
       }
 
       (call, reply) = if request.starts_with("POST /assignments/week-3/window/close ") {
@@ -133,6 +142,21 @@ test "a window that's reopened while the data is checked again gets no key" {
   script = Script { windows: [state("closing"), state("closing"), state("closed"), state("open")] }
   expect publish_against(script)
     == Run { stopped: :not_closed, calls: "look look look look look look" }
+}
+
+test "data that's dealt again while the answers are worked out gets no key" {
+  run = publish_against(Script { windows: [state("closed")], is_dealt_again: true })
+  expect run == Run { stopped: :data_differs, calls: "look look" }
+}
+
+test "data that's dealt again while the server is slow to close gets no key" {
+  script = Script {
+    windows: [state("open"), state("closed")],
+    close: Reply { after_ms: 25_000 },
+    is_dealt_again: true,
+  }
+
+  expect publish_against(script) == Run { stopped: :data_differs, calls: "look close look" }
 }
 
 test "a key that fails isn't sent again on the strength of an old confirmation" {
