@@ -1,7 +1,7 @@
 // Publishes the answer key, once the course server says that the submission window is closed.
 import cores
 import tasks
-import ./course { Course, Handout }
+import ./course { AnswerSheet, Course, Handout }
 import ./course_server { Server }
 import ./dealing
 import ./stops { stop }
@@ -12,6 +12,7 @@ pub fn publish(server: Server, class: Course, should_close: Bool, wait: Duration
   claim if not should_close { Server.request_close never called }
   claim if succeeds { Server.put_key returned _ }
   claim Server.put_key.calls.size <= 1
+  claim never uses Course.solve except [solve_all]
 
   // The key has one sheet for each student, and it answers the very data that the server holds.
   claim before Server.put_key(to, sheets) {
@@ -23,17 +24,18 @@ pub fn publish(server: Server, class: Course, should_close: Bool, wait: Duration
       }
   }
 
-  // What the server held before a wait doesn't count.
+  // What the server held earlier doesn't count. Everyone's data is seen again after each step that
+  // can take long.
   claim before Server.put_key(_, _) {
-    after wait_until_closed returned :after_a_wait {
-      every student in class.students { dealing.was_seen(server, class.handout(student)) }
-    }
+    after solve_all returned _ { saw_everyone(server, class) }
+      and after Server.request_close returned _ { saw_everyone(server, class) }
+      and after wait_until_closed returned :after_a_wait { saw_everyone(server, class) }
   }
 
   // All that could go wrong with the key comes first, so that the window isn't closed in vain.
   handouts = class.students.map(student => class.handout(student))
   check_dealt(server, handouts)
-  sheets = cores.map(handouts, handout => class.solve(handout))
+  sheets = solve_all(class, handouts)
 
   if should_close { close(server) }
 
@@ -47,6 +49,10 @@ pub fn publish(server: Server, class: Course, should_close: Bool, wait: Duration
   }
 }
 
+spec fn saw_everyone(server: Server, class: Course) -> Bool {
+  every student in class.students { dealing.was_seen(server, class.handout(student)) }
+}
+
 fn check_dealt(server: Server, handouts: [Handout]) {
   claim if succeeds {
     every handout in handouts { dealing.was_seen(server, handout) }
@@ -55,6 +61,14 @@ fn check_dealt(server: Server, handouts: [Handout]) {
   if dealing.undealt(server, handouts).first() is some(missing) {
     fail stop(:data_differs, "{missing.student} hasn't been dealt, so run deal first")
   }
+}
+
+// This can take minutes for a large class.
+fn solve_all(class: Course, handouts: [Handout]) -> List<AnswerSheet> {
+  claim result.size == handouts.size
+  claim every i, handout in handouts { result[i] == class.solve(handout) }
+
+  cores.map(handouts, handout => class.solve(handout))
 }
 
 fn close(server: Server) {
