@@ -20,7 +20,7 @@
 - An id or an assignment's name that can't be part of a path, such as `..` or one with a slash, is sent there as `~~` and its bytes in hex.
 - Any change to a dealt exercise, even to its wording, stops `deal` and `publish`, and so does adding or removing one. To deal again, rename the assignment or delete its datasets on the server.
 - `publish` doesn't close the window unless everyone in the roster has been dealt.
-- If `publish` had to wait for the window, it checks everyone's data again, and then looks at the window once more. An outage during that check ends it, even with `--wait` time left.
+- Before it sends the key, `publish` checks everyone's data again, and then looks at the window once more. An outage during that check ends it, even with `--wait` time left.
 - The key covers the roster that `publish` was given, and replaces any earlier key.
 - Seeds and data are only compared within the roster that a command is given, so deal a whole class from one roster.
 - `deal` doesn't look at the window, so a late student can be dealt after it has closed.

@@ -39,9 +39,12 @@ pub fn publish(server: Server, class: Course, should_close: Bool, wait: Duration
 
   if should_close { close(server) }
 
-  // The assignment may have been dealt again during a wait, so its data is checked again. The
-  // window then needs another look, since that check takes time too.
   deadline = Clock.monotonic() + wait
+  _ = wait_until_closed(server, deadline)
+
+  // The assignment may have been dealt again by now, so its data is checked again. The window then
+  // needs another look, since that check takes time too.
+  check_dealt(server, handouts)
   while wait_until_closed(server, deadline) is :after_a_wait { check_dealt(server, handouts) }
 
   server.put_key(sheets) catch e {

@@ -27,7 +27,7 @@ data Script {
 data Run { stopped: Reason?, calls: Text }
 
 // Runs `publish --close --wait 12s`, which looks at the window once before the close, and up to
-// four times after it. If it had to wait, it checks the data and then looks once more.
+// four times after it. Once it's closed, it checks the data again and then looks once more.
 fn publish_against(script: Script) -> Run {
   class = Course(test_secret(), ["ann"], templates.parse(week_3().replace("9999", "9")))
   server = Server(web.Client { site: web.site("http://course:80") }, "week-3")
@@ -161,5 +161,5 @@ test "data that's dealt again while the server is slow to close gets no key" {
 
 test "a key that fails isn't sent again on the strength of an old confirmation" {
   script = Script { windows: [state("closed")], key: Reply { status: 503 } }
-  expect publish_against(script) == Run { stopped: :server_failed, calls: "look look key" }
+  expect publish_against(script) == Run { stopped: :server_failed, calls: "look look look key" }
 }
