@@ -4,6 +4,7 @@ import json
 import os
 import subprocess
 import sys
+import time
 from fractions import Fraction
 from pathlib import Path
 from urllib.parse import quote
@@ -23,19 +24,26 @@ def parse(text):
     return json.loads(text, parse_float=Fraction)
 
 
-def dealer(command, *options, exit_code=0):
-    arguments = [os.environ["PROGRAM"], command, "roster.csv", "assignment.json", *options]
-    run = subprocess.run(arguments, capture_output=True, text=True, timeout=300)
+def command_line(command, *options):
+    return [os.environ["PROGRAM"], command, "roster.csv", "assignment.json", *options]
+
+
+def dealer(*arguments, exit_code=0, timeout=300):
+    run = subprocess.run(command_line(*arguments), capture_output=True, text=True, timeout=timeout)
     assert run.returncode == exit_code, run
     return run.stdout
 
 
-def run_course(assignment, students, compared):
+def deal(assignment, students):
     Path("roster.csv").write_text("\n".join(["id", *students]), encoding="utf-8")
     Path("assignment.json").write_text(json.dumps(assignment))
+    dealer("deal")
+
+
+def run_course(assignment, students, compared):
     base = f"/assignments/{assignment['name']}"
 
-    dealer("deal")
+    deal(assignment, students)
     dealer("publish", exit_code=1)
     assert f"{base}/answer-key" not in server.documents
     dealer("publish", "--close")
@@ -84,3 +92,13 @@ designs = [permutation(*huge, "two_sided"), bootstrap(huge[0], 95)]
 run_course(assignment_of("large", 99, designs), ["ann"], [])
 designs = [permutation(*close, "two_sided"), bootstrap(close[0], 95)]
 run_course(assignment_of("long", 10_000_000, designs), ["ann"], [])
+
+# These answers would take hours. Neither a refusal nor the close has to wait for them.
+deal(assignment_of("slow", 10_000_000, [permutation(*huge, "two_sided")]), ["ann"])
+dealer("publish", exit_code=1, timeout=20)
+with subprocess.Popen(command_line("publish", "--close")) as publishing:
+    deadline = time.monotonic() + 20
+    while "slow" not in server.closed and time.monotonic() < deadline:
+        time.sleep(0.05)
+    publishing.kill()
+assert "slow" in server.closed
