@@ -14,6 +14,10 @@ pub fn publish(server: Server, class: Course, should_close: Bool, wait: Duration
   claim Server.put_key.calls.size <= 1
   claim never uses Course.solve except [solve_all]
 
+  // The answers hold up neither a refusal nor the close, and the window isn't closed in vain.
+  claim before solve_all(_, _) { last Server.window returned :closed }
+  claim before Server.request_close(_) { solve_all never called and saw_everyone(server, class) }
+
   // The key has one sheet for each student, and it answers the very data that the server holds.
   claim before Server.put_key(to, sheets) {
     identical(to, server)
