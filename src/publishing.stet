@@ -36,15 +36,13 @@ pub fn publish(server: Server, class: Course, should_close: Bool, wait: Duration
       and after wait_until_closed returned :after_a_wait { saw_everyone(server, class) }
   }
 
-  // All that could go wrong with the key comes first, so that the window isn't closed in vain.
   handouts = class.students.map(student => class.handout(student))
   check_dealt(server, handouts)
-  sheets = solve_all(class, handouts)
-
   if should_close { close(server) }
 
   deadline = Clock.monotonic() + wait
   _ = wait_until_closed(server, deadline)
+  sheets = solve_all(class, handouts)
 
   // The assignment may have been dealt again by now, so its data is checked again. The window then
   // needs another look, since that check takes time too.
