@@ -2,6 +2,10 @@ test "ids are trimmed, and other columns are ignored" {
   expect parse("name,id\nAnn Lee, ann \n\n\"Ray, Bo\",007\n") == ["ann", "007"]
 }
 
+test "a no-break space that was pasted with an id isn't part of it" {
+  expect parse("id,name\nann\u{a0},Ann Lee\n") == ["ann"]
+}
+
 test "a spreadsheet's byte-order mark and line endings aren't part of an id" {
   expect parse("\u{feff}id\r\nann\r\nbo\r\n") == ["ann", "bo"]
 }
