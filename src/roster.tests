@@ -16,3 +16,15 @@ test "a roster needs students, each with an id of their own" {
   expect parse("id,name\nann,Ann\n ,Bo\n") fails csv.RecordError { line: 3, .. }
   expect parse("name\nAnn\n") fails csv.RecordError { column: "id", .. }
 }
+
+test "no kind of space makes another student, or passes for an id" {
+  for code in 0..=0xffff {
+    char = Char.of(u32(code)) else continue
+    space = "{char}"
+    if not space.is_blank() { continue }
+
+    expect parse("id\n\"{space} {space}a{space}b{space}\"\n") == ["a{space}b"]
+    expect parse("id\nann\n\"ann{space}\"\n") fails RosterError.listed_twice("ann")
+    expect parse("id,name\n\"{space}\",Bo\n") fails csv.RecordError { column: "id", .. }
+  }
+}
