@@ -16,7 +16,7 @@
 6. The course secret and the seeds never leave the teacher's machine.
 
 ## Other rules
-- Ids are compared exactly, after spaces around them are dropped, so `ann` and `Ann` are two students. An empty roster, a blank id and a repeated id are refused.
+- Ids are compared exactly, after spaces around them are dropped, so `ann` and `Ann` are two students. That drops no-break and zero-width spaces too, but no other invisible marks. An empty roster, a blank id and a repeated id are refused.
 - An id or an assignment's name that can't be part of a path, such as `..` or one with a slash, is sent there as `~~` and its bytes in hex.
 - Any change to a dealt exercise, even to its wording, stops `deal` and `publish`, and so does adding or removing one. To deal again, rename the assignment or delete its datasets on the server.
 - `publish` doesn't close the window unless everyone in the roster has been dealt.

@@ -1,7 +1,8 @@
 // The class list, which is a CSV file with a column called "id".
 import csv
+import unicode
 
-pub type StudentId = Text where not it.is_empty(), "can't be blank"
+pub type StudentId = Text where not it.is_blank(), "can't be blank"
 
 data Row is csv.Csv { id: StudentId }
 
@@ -21,7 +22,8 @@ pub RosterError is Shown {
 pub fn parse(text: Str) -> List<StudentId> {
   claim if succeeds { result.size > 0 and result.all_distinct(student => student) }
 
-  students = csv.decode<Row>(text, ',', csv.RecordOptions { trim_cells: true }).map(row => row.id)
+  rows = csv.decode<Row>(text, ',', csv.RecordOptions { trim_cells: true })
+  students = rows.map(row => without_spaces(row.id))
   if students.is_empty() { fail RosterError.empty }
 
   var seen = Set<Text>()
@@ -30,4 +32,9 @@ pub fn parse(text: Str) -> List<StudentId> {
   }
 
   students
+}
+
+// `trim_cells` only knows ASCII, and an id that was pasted may have a no-break or zero-width space.
+fn without_spaces(id: StudentId) -> StudentId {
+  StudentId(unicode.trim_where(id, char => "{char}".is_blank()))
 }
