@@ -96,10 +96,12 @@ pub fn Server.request_close(self) {
 
 data AnswerKey is Json { students: List<AnswerSheet> }
 
-// This isn't retried, because the window could be reopened between two attempts.
+// This isn't retried, because the window could be reopened between two attempts. The effect has to
+// say so, since the connection pool may resend a repeatable call within one `Http.send`.
 pub fn Server.put_key(self, take sheets: List<AnswerSheet>) {
   claim before web.Client.request(api, path, call) {
     @is_call(api, path, call, "PUT", :key)
+      and call.effect is :once
       and call.body is :json(body)
       and json.spells(body, AnswerKey { students: old sheets })
   }
@@ -108,8 +110,8 @@ pub fn Server.put_key(self, take sheets: List<AnswerSheet>) {
   claim if succeeds { web.Client.request returned _ }
 
   body = json.encode(AnswerKey { students: sheets })
-  call = web.Request { method: "PUT", body: :json(body) }
-  _ = web.Client { ..@api, retry: none }.request("/assignments/{@assignment}/answer-key", call)
+  call = web.Request { method: "PUT", body: :json(body), effect: :once }
+  _ = @api.request("/assignments/{@assignment}/answer-key", call)
 }
 
 // ## Terms for the claims
