@@ -22,7 +22,7 @@ pub fn Server.new(api: web.Client, assignment: AssignmentName) -> Server {
 // Returns what the server holds for this student, or none if they haven't been dealt anything.
 pub fn Server.handout(self, student: Str) -> Handout? {
   claim before web.Client.request(api, path, call) {
-    @is_call(api, path, call, "GET", :datasets(student)) and call.body is :empty
+    @is_call(api, path, call, "GET", :datasets(student)) and is_fresh_look(call)
   }
 
   claim if succeeds and result is some(held) {
@@ -72,7 +72,7 @@ data WindowReply is Json { state: Window }
 
 pub fn Server.window(self) -> Window {
   claim before web.Client.request(api, path, call) {
-    @is_call(api, path, call, "GET", :window) and call.body is :empty
+    @is_call(api, path, call, "GET", :window) and is_fresh_look(call)
   }
 
   claim if succeeds {
@@ -139,6 +139,11 @@ spec fn Server.is_call(
   identical(api.site, @api.site)
     and call.method == method
     and path == documented_path(@assignment, resource)
+}
+
+// A cache on the way could otherwise say "closed" of a window that has been reopened.
+spec fn is_fresh_look(call: web.Request) -> Bool {
+  call.body is :empty and call.headers.has(("cache-control", "no-cache"))
 }
 
 spec fn reply_as<T: Json + Owned>(response: web.Response) -> T? {
